@@ -1,0 +1,78 @@
+// Reads amounts, and finds the last word that is spoken in each. An amount is kept as text, so it
+// can have any number of digits, and none is ever rounded.
+
+// The number that one word names, as a digit and the zeros after it: 7, 20, 100 or 1000000.
+pub data Numeral { digit: Int, zeros: Size }
+
+Numeral is Shown {
+  fn text(self) -> Text { "{@digit}{"0".repeat(@zeros)}" }
+}
+
+// An amount without its formatting, so that 1,000 and +01000.00 are the same Number.
+pub data Number {
+  is_negative: Bool,
+  whole: Text,     // This has no leading zeros, so it's empty for 0.
+  fraction: Text,  // This is empty if the fraction is all zeros, which aren't spoken.
+}
+
+pub type Amount { pub readonly written: Text, pub readonly number: Number }
+
+pub data NotAnAmount { written: Text }
+
+NotAnAmount is Shown {
+  fn text(self) -> LogLine { "{@written} isn't an amount, such as 1500 or -1,500.25" }
+}
+
+fn is_digits(text: Str) -> Bool {
+  not text.is_empty() and text.bytes.all(byte => byte.is_digit())
+}
+
+// Groups must have three digits, so that a decimal comma, as in 1,5, isn't misread.
+fn ungrouped(text: Str) -> Text? {
+  if is_digits(text) { return text }
+  for separator in [",", " ", "\u{a0}", "\u{202f}"] {
+    groups = text.split_text(separator)
+    if groups.all(group => is_digits(group))
+        and groups[0].size <= 3
+        and groups[1..].all(group => group.size == 3) {
+      return groups.join("")
+    }
+  }
+
+  none
+}
+
+pub fn Amount.parse(written: Str) -> Amount {
+  claim if succeeds { result.written == written }
+
+  unsigned = written.strip_prefix("-") else written.trim_prefix("+")
+  (before_point, after_point) = unsigned.cut('.')
+  whole = ungrouped(before_point) else fail NotAnAmount { written }
+  fraction = after_point else "0"
+  if not is_digits(fraction) { fail NotAnAmount { written } }
+
+  number = Number {
+    is_negative: written.starts_with("-"),
+    whole: whole.trim_start_chars("0"),
+    fraction: if fraction.bytes.all(digit => digit == '0') { "" } else { fraction },
+  }
+
+  Amount { written, number }
+}
+
+// Words are spoken from the largest to the smallest and zeros are silent, so the place of the last
+// digit that isn't 0 decides.
+fn last_numeral_of(digits: [u8]) -> Numeral {
+  at = digits.find_last_where(digit => digit != '0') else return Numeral { digit: 0, zeros: 0 }
+  zeros = digits.size - 1 - at
+  match zeros {
+    0 | 1 => Numeral { digit: Int(digits[at]) - '0', zeros }  // Each unit and ten has a word.
+    2 => Numeral { digit: 1, zeros }                          // 300 is "three hundred".
+    else => Numeral { digit: 1, zeros: zeros - zeros % 3 }    // 30,000 is "thirty thousand".
+  }
+}
+
+// A fraction's digits are spoken last: 1.25 is "one, of a hundred twenty five".
+pub fn Number.last_numeral(self) -> Numeral {
+  last_numeral_of(if @fraction.is_empty() { @whole } else { @fraction })
+}

@@ -1,0 +1,71 @@
+fn last(written: Str) -> Text { "{Amount.parse(written).number.last_numeral()}" }
+
+test "units, tens, hundreds and each scale end in different words" {
+  expect last("0") == "0" and last("7") == "7" and last("1,000,007") == "7"
+  expect last("10") == "10" and last("120") == "20" and last("2,500") == "100"
+  expect last("1,000") == "1000" and last("20,000") == "1000" and last("1,500,000") == "1000"
+  expect last("300 000 000") == "1000000" and last("5000000000") == "1000000000"
+}
+
+test "an amount may be longer than any integer type" {
+  expect last("25{"0".repeat(61)}") == "1{"0".repeat(60)}"
+}
+
+test "a fraction is spoken last, unless it's all zeros" {
+  expect last("12.5") == "5" and last("12.50") == "50" and last("12.05") == "5"
+  expect last("1,000.00") == "1000" and last("0.00") == "0"
+}
+
+test "formatting is kept, and doesn't change the number" {
+  written = each("1000", "+1,000", "01000", "1 000.00", "1\u{a0}000", "1\u{202f}000")
+  amount = Amount.parse(written)
+  expect amount.written == written
+  expect amount.number == Number { is_negative: false, whole: "1000", fraction: "" }
+}
+
+test "anything else is refused" {
+  written = each(
+    "",
+    "-",
+    "-+5",
+    "1,5",
+    "1,0000",
+    "1000,000",
+    ",100",
+    "1,000 000",
+    "5.",
+    ".5",
+    "1.000.000",
+    "1e3",
+    " 5",
+    "5₮",
+    "᠕",
+  )
+  expect Amount.parse(written) fails NotAnAmount { .. }
+}
+
+// Says the whole number, from its first word to its last, by arithmetic.
+fn spoken(number: Int) -> List<Int> {
+  for scale in [1_000_000_000_000_000, 1_000_000_000_000, 1_000_000_000, 1_000_000, 1000, 100] {
+    if number < scale { continue }
+    rest: List<Int> = if number % scale == 0 { [] } else { spoken(number % scale) }
+    return spoken(number / scale) + [scale] + rest
+  }
+
+  if number < 10 or number % 10 == 0 { [number] } else { [number - number % 10, number % 10] }
+}
+
+expect spoken(120_045) == [1, 100, 20, 1000, 40, 5]
+
+test "the last word is the one that saying the whole number ends in" {
+  for leading in 0..1100 {
+    for zeros in 0..15 {
+      number = leading * 10.pow(zeros)
+      expect last(number.with_commas()).to_int() == spoken(number).last()
+    }
+  }
+}
+
+test "no text crashes the reader" (written: Text) {
+  _ = last(written) catch _ { "" }
+}
