@@ -1,0 +1,78 @@
+// Chooses the ending for a number, from what the translator supplied and nothing else.
+import ./amounts { Number, Numeral }
+
+pub data Word { text: Text, class: Text }
+
+// What an exception applies to: every number that ends in a word, or just one number.
+pub type Subject = word(Text) | number(Number)
+
+pub type Grammar {
+  pub readonly words: Map<Numeral, Word> = Map(),
+  pub readonly endings: Map<(Text, Text), Text> = Map(),        // by vowel class and case
+  pub readonly exceptions: Map<(Subject, Text), Text> = Map(),  // by subject and case
+}
+  // Two numerals may end in one word, as "billion" and "thousand billion" do, but it has one class.
+  claim every _, a in @words {
+    every _, b in @words { a.text != b.text or a.class == b.class }
+  }
+
+// Why an entry can't be added. An exception that could never apply is probably misspelled, and
+// ignoring it would give the regular ending without a warning.
+pub table Refusal | message: LogLine {
+  repeated        | "an earlier row already has this entry"
+  second_class    | "an earlier row gives this word another class"
+  unknown_word    | "the exception is for a word that isn't among the number words"
+  unknown_case    | "the exception is for a case that no class has an ending for"
+}
+
+pub fn Grammar.new() -> Grammar { Grammar {} }
+
+pub fn Grammar.add_word(edit self, numeral: Numeral, word: Word) {
+  if @words.has(numeral) { fail Refusal.repeated }
+  if @words.any((_, other) => other.text == word.text and other.class != word.class) {
+    fail Refusal.second_class
+  }
+
+  @words[numeral] = word
+}
+
+pub fn Grammar.add_ending(edit self, class: Text, case: Text, ending: Text) {
+  if @endings.has((class, case)) { fail Refusal.repeated }
+  @endings[(class, case)] = ending
+}
+
+// Add the words and the endings first.
+pub fn Grammar.add_exception(edit self, subject: Subject, case: Text, ending: Text) {
+  if @exceptions.has((subject, case)) { fail Refusal.repeated }
+  if subject is :word(text) and not @words.any((_, word) => word.text == text) {
+    fail Refusal.unknown_word
+  }
+
+  if not @endings.any((key, _) => key.1 == case) { fail Refusal.unknown_case }
+  @exceptions[(subject, case)] = ending
+}
+
+// An entry that the translator has yet to supply.
+pub type Missing = word(Numeral) | ending(class: Text, case: Text)
+
+Missing is Shown {
+  fn text(self) -> Text {
+    match self {
+      :word(numeral) => "no word for {numeral}"
+      :ending(class, case) => "no {case} ending for the class {class}"
+    }
+  }
+}
+
+pub fn Grammar.last_word(self, number: Number) -> read Word {
+  numeral = number.last_numeral()
+  @words.get(numeral) else fail Missing.word(numeral)
+}
+
+pub fn Grammar.ending(self, number: Number, case: Text) -> Text {
+  word = @last_word(number)
+  @exceptions.get((:number(number), case))
+    else @exceptions.get((:word(word.text), case))
+    else @endings.get((word.class, case))
+    else fail Missing.ending(word.class, case)
+}

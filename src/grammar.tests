@@ -1,0 +1,64 @@
+import ./amounts { Amount }
+
+fn number(written: Str) -> Number { Amount.parse(written).number }
+fn numeral(written: Str) -> Numeral { number(written).last_numeral() }
+
+fn small_grammar() -> Grammar {
+  var grammar = Grammar.new()
+  grammar.add_word(numeral("20"), Word { text: "хорь", class: "o" })
+  grammar.add_word(numeral("90"), Word { text: "ер", class: "e" })
+  grammar.add_word(numeral("1000"), Word { text: "мянга", class: "a" })
+  grammar.add_ending("o", "ablative", "оос")
+  grammar.add_ending("a", "ablative", "аас")
+  grammar.add_ending("a", "genitive", "ын")
+  grammar
+}
+
+test "the ending comes from the last word's class" {
+  grammar = small_grammar()
+  expect grammar.ending(number("1,020"), "ablative") == "оос"
+  expect grammar.ending(number("20,000"), "ablative") == "аас"
+  expect grammar.ending(number("20,000"), "genitive") == "ын"
+}
+
+test "a number's exception beats its word's, which beats its class's ending" {
+  var grammar = small_grammar()
+  grammar.add_exception(:word("мянга"), "genitive", "ны")
+  grammar.add_exception(:number(number("1000")), "genitive", "ий")
+  expect grammar.ending(number("1,000.00"), "genitive") == "ий"
+  expect grammar.ending(number("-1,000"), "genitive") == "ны"
+  expect grammar.ending(number("21,000"), "genitive") == "ны"
+  expect grammar.ending(number("1,000"), "ablative") == "аас"
+}
+
+test "a missing entry is named, and no other stands in for it" {
+  grammar = small_grammar()
+  expect grammar.ending(number("20,000,000"), "ablative") fails Missing.word(Numeral {
+    digit: 1,
+    zeros: 6,
+  })
+
+  expect grammar.ending(number("90"), "ablative") fails Missing.ending("e", "ablative")
+  expect grammar.ending(number("20"), "genitive") fails Missing.ending("o", "genitive")
+}
+
+test "an entry can't be given twice" {
+  var grammar = small_grammar()
+  grammar.add_exception(:word("ер"), "ablative", "ээс")
+  expect grammar.add_word(numeral("20"), Word { text: "хорин", class: "o" }) fails :repeated
+  expect grammar.add_ending("o", "ablative", "иос") fails :repeated
+  expect grammar.add_exception(:word("ер"), "ablative", "нээс") fails :repeated
+}
+
+test "two numerals may share a word, but only with one class" {
+  var grammar = small_grammar()
+  million = numeral("1000000")
+  expect grammar.add_word(million, Word { text: "мянга", class: "o" }) fails :second_class
+  grammar.add_word(million, Word { text: "мянга", class: "a" })
+}
+
+test "an exception with a misspelled word or case is refused" {
+  var grammar = small_grammar()
+  expect grammar.add_exception(:word("мянг"), "genitive", "ны") fails :unknown_word
+  expect grammar.add_exception(:word("мянга"), "genetive", "ны") fails :unknown_case
+}
