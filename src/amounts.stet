@@ -20,7 +20,7 @@ pub type Amount { pub readonly written: Text, pub readonly number: Number }
 pub data NotAnAmount { written: Text }
 
 NotAnAmount is Shown {
-  fn text(self) -> LogLine { "{@written} isn't an amount, such as 1500 or -1,500.25" }
+  fn text(self) -> Text { "\"{@written}\" isn't an amount, such as 1500 or -1,500.25" }
 }
 
 fn is_digits(text: Str) -> Bool {
@@ -75,4 +75,14 @@ fn last_numeral_of(digits: [u8]) -> Numeral {
 // A fraction's digits are spoken last: 1.25 is "one, of a hundred twenty five".
 pub fn Number.last_numeral(self) -> Numeral {
   last_numeral_of(if @fraction.is_empty() { @whole } else { @fraction })
+}
+
+// Returns none unless one word names the whole number.
+pub fn Number.as_numeral(self) -> Numeral? {
+  numeral = @last_numeral()
+  if self == numeral.number() { numeral } else { none }
+}
+
+pub fn Numeral.number(self) -> Number {
+  Number { is_negative: false, whole: "{self}".trim_start_chars("0"), fraction: "" }
 }

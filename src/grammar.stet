@@ -18,7 +18,7 @@ pub type Grammar {
 
 // Why an entry can't be added. An exception that could never apply is probably misspelled, and
 // ignoring it would give the regular ending without a warning.
-pub table Refusal | message: LogLine {
+pub table Refusal | message: Str {
   repeated        | "an earlier row already has this entry"
   second_class    | "an earlier row gives this word another class"
   unknown_word    | "the exception is for a word that isn't among the number words"

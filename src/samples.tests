@@ -1,0 +1,20 @@
+// The files in sample/, for other tests to use.
+import ./grammar { Grammar }
+import ./sheets { Sheet }
+import ./tables
+
+pub const words_csv: Str = embed "../sample/tables/words.csv"
+pub const endings_csv: Str = embed "../sample/tables/endings.csv"
+pub const exceptions_csv: Str = embed "../sample/tables/exceptions.csv"
+
+pub fn grammar_of(
+  words: Str = words_csv,
+  endings: Str = endings_csv,
+  exceptions: Str = exceptions_csv,
+) -> Grammar {
+  tables.read_grammar(
+    Sheet { name: "words.csv", text: words },
+    Sheet { name: "endings.csv", text: endings },
+    Sheet { name: "exceptions.csv", text: exceptions },
+  )
+}

@@ -1,0 +1,59 @@
+// Builds a Grammar from the translator's three CSV files.
+import csv
+import unicode
+import ./amounts { Amount, Numeral }
+import ./grammar { Grammar, Refusal, Subject, Word }
+import ./sheets { InvalidRow, Sheet }
+
+fn is_one_word(text: Str) -> Bool {
+  not text.is_empty() and text.chars.all(char => unicode.is_printable(char) and not char.is_space())
+}
+
+// A digit here would read as part of the amount, and the hyphen is added when a message is filled.
+fn is_ending(text: Str) -> Bool {
+  is_one_word(text) and not text.starts_with("-") and not text.chars.any(c => unicode.is_digit(c))
+}
+
+type Name = Text where is_one_word(it), "must be one word"
+type Ending = Text where is_ending(it), "must be an ending, with no digit, space or leading hyphen"
+
+data WordRow { number: Text, word: Name, class: Name }
+data EndingRow { class: Name, case: Name, ending: Ending }
+data ExceptionRow { subject: Text, case: Name, ending: Ending }
+
+WordRow is csv.Csv
+EndingRow is csv.Csv
+ExceptionRow is csv.Csv { subject as "for" }
+
+// A row for a number such as 25 would never be looked up, so it's refused.
+fn parse_numeral(written: Str) -> Numeral {
+  amount = Amount.parse(written) catch e { fail InvalidRow { reason: "{e}" } }
+  amount.number.as_numeral() else fail InvalidRow {
+    reason: "{written} has no word of its own, as 0 to 9, the tens, 100 and each power of 1000 do",
+  }
+}
+
+fn parse_subject(text: Str) -> Subject {
+  amount = Amount.parse(text) catch _ { return :word(text) }
+  :number(amount.number)
+}
+
+pub fn read_grammar(words: Sheet, endings: Sheet, exceptions: Sheet) -> Grammar {
+  var grammar = Grammar.new()
+  words.each_row<WordRow>(row => {
+    numeral = parse_numeral(row.number)
+    grammar.add_word(numeral, Word { text: row.word, class: row.class }) catch e { refuse(e) }
+  })
+
+  endings.each_row<EndingRow>(row => {
+    grammar.add_ending(row.class, row.case, row.ending) catch e { refuse(e) }
+  })
+
+  exceptions.each_row<ExceptionRow>(row => {
+    grammar.add_exception(parse_subject(row.subject), row.case, row.ending) catch e { refuse(e) }
+  })
+
+  grammar
+}
+
+fn refuse(refusal: Refusal) { fail InvalidRow { reason: refusal.message } }

@@ -1,0 +1,65 @@
+import ./samples { endings_csv, exceptions_csv, grammar_of, words_csv }
+
+fn Grammar.ending_for(self, written: Str, case: Text) -> Text {
+  @ending(Amount.parse(written).number, case)
+}
+
+// Returns what's wrong with the tables, or "accepted".
+fn verdict(
+  words: Str = words_csv,
+  endings: Str = endings_csv,
+  exceptions: Str = exceptions_csv,
+) -> Text {
+  _ = grammar_of(words, endings, exceptions) catch e { return "{e}" }
+  "accepted"
+}
+
+test "the sample tables tell apart numbers that all end in 0" {
+  grammar = grammar_of()
+  endings = ["0", "10", "20", "40", "100", "1,000"].map(n => grammar.ending_for(n, "ablative"))
+  expect endings.join(" ") == "ээс аас оос өөс гаас аас"
+  expect grammar.ending_for("1,000", "dative") == "д" and grammar.ending_for("10", "dative") == "т"
+}
+
+test "an exception is for a word or a number" {
+  grammar = grammar_of(exceptions: "for,case,ending\nмянга,genitive,ны\n\"2,000\",genitive,ий\n")
+  expect grammar.ending_for("3000", "genitive") == "ны"
+  expect grammar.ending_for("2000", "genitive") == "ий"
+}
+
+test "a spreadsheet's mark, line ends, empty rows and extra columns are accepted" {
+  exceptions = "\u{feff}note,for,case,ending\r\n,,,\r\nas spoken,зуу,genitive,ны\r\n"
+  expect grammar_of(exceptions: exceptions).ending_for("500", "genitive") == "ны"
+}
+
+test "a word's number has to be one that a single word names" {
+  number = each("25", "200", "10000", "-1", "0.5")
+  expect verdict(words: "number,word,class\n{number},үг,a\n")
+    .starts_with("words.csv: line 2: {number} has no word of its own")
+}
+
+test "a word is just one word" {
+  expect verdict(words: "number,word,class\n1000000000000,их наяд,a\n")
+    == "words.csv: line 2: word must be one word"
+}
+
+test "an ending that is blank, or could be taken for part of the amount, is refused" {
+  ending = each("", " ", "00", "аас0", "᠕", "-аас", "аас ")
+  expect verdict(endings: "class,case,ending\na,ablative,{ending}\n").contains("line 2")
+  expect verdict(exceptions: "for,case,ending\nзуу,ablative,{ending}\n").contains("line 2")
+}
+
+test "a refused row is named by its file and line" {
+  expect verdict(exceptions: "for,case,ending\n1000,dative,т\n01000.0,dative,д\n")
+    == "exceptions.csv: line 3: an earlier row already has this entry"
+}
+
+test "a file with no header isn't taken for an empty table" {
+  expect verdict(exceptions: each("", "зуу,genitive,ны\n"))
+    == "exceptions.csv: the header has no column for"
+  expect verdict(exceptions: "for,case,ending\n") == "accepted"
+}
+
+test "a row with too few cells is refused" {
+  expect verdict(words: "number,word,class\n1,нэг\n").starts_with("words.csv: line 2")
+}
