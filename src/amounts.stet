@@ -86,3 +86,8 @@ pub fn Number.as_numeral(self) -> Numeral? {
 pub fn Numeral.number(self) -> Number {
   Number { is_negative: false, whole: "{self}".trim_start_chars("0"), fraction: "" }
 }
+
+// A key that sorts numbers by their distance from zero.
+pub fn Number.magnitude(self) -> (Int, Str, Str) {
+  (@whole.size, @whole[..], @fraction.trim_end_chars("0"))
+}

@@ -69,3 +69,14 @@ test "the last word is the one that saying the whole number ends in" {
 test "no text crashes the reader" (written: Text) {
   _ = last(written) catch _ { "" }
 }
+
+fn of_cents(cents: Int) -> Number {
+  sign = if cents < 0 { "-" } else { "" }
+  Amount.parse("{sign}{(cents.abs() / 100).with_commas()}.{(cents.abs() % 100).zero_pad(2)}").number
+}
+
+test "magnitudes are ordered as the amounts' distances from zero are" (a: i32, b: i32) {
+  expect (of_cents(a).magnitude() < of_cents(b).magnitude()) == (Int(a).abs() < Int(b).abs())
+}
+
+expect Amount.parse("1.5").number.magnitude() == Amount.parse("-01.50").number.magnitude()
