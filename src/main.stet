@@ -1,11 +1,15 @@
 // endings fill TABLES TEMPLATE NAME=VALUE...
+// endings compare TABLES TEMPLATES AMOUNTS
 //
 // Only this module reads files and prints.
 import cli
 import io
 import system
 import ./amounts
+import ./comparison
 import ./grammar { Grammar }
+import ./inputs
+import ./report
 import ./sheets { Sheet }
 import ./tables
 import ./templates { Incomplete, Template }
@@ -15,7 +19,8 @@ import ./templates { Incomplete, Template }
 data Options { command: Command }
 
 type Command =
-  | fill(Fill)  // fill one template
+  | fill(Fill)        // fill one template
+  | compare(Compare)  // list what changes from the old filler
 
 data Fill {
   tables: cli.File,
@@ -23,10 +28,20 @@ data Fill {
   values: List<Text>,  // such as amount=20,000
 }
 
+data Compare {
+  tables: cli.File,
+  templates: cli.File,  // a CSV file with the columns name and template
+  amounts: cli.File,    // a file with an amount on each line
+}
+
 Options is cli.Cli { command as "COMMAND" }
 
 Fill is cli.Cli {
   tables as "TABLES", template as "TEMPLATE", values as "VALUE"
+}
+
+Compare is cli.Cli {
+  tables as "TABLES", templates as "TEMPLATES", amounts as "AMOUNTS"
 }
 
 const exit_incomplete: u8 = 1
@@ -41,6 +56,8 @@ fn bad_input(reason: Text) -> Stop { Stop { exit_code: exit_bad_input, reasons: 
 fn read_text(path: Path) -> Text {
   io.read_text(path) catch e { fail bad_input("{e}") }
 }
+
+fn read_sheet(file: cli.File) -> Sheet { Sheet { name: file.text(), text: read_text(file.path()) } }
 
 fn read_table(folder: Path, name: Text) -> Sheet {
   Sheet { name, text: read_text("{folder}/{name}") }
@@ -88,9 +105,25 @@ fn fill(options: Fill) {
   print("{message}\n")
 }
 
+fn compare(options: Compare) {
+  grammar = read_grammar(options.tables.path())
+  template_sheet = read_sheet(options.templates)
+  amount_sheet = read_sheet(options.amounts)
+  named_templates = inputs.read_templates(template_sheet) catch e { fail bad_input("{e}") }
+  examples = inputs.read_amounts(amount_sheet) catch e { fail bad_input("{e}") }
+
+  result = comparison.compare(named_templates, examples, grammar)
+  print(report.render(result))
+  if result.not_compared > 0 {
+    reason = "{result.not_compared.with_noun("message", "messages")} couldn't be compared"
+    fail Stop { exit_code: exit_incomplete, reasons: [reason] }
+  }
+}
+
 fn run(command: Command) {
   match command {
     :fill(options) => fill(options)
+    :compare(options) => compare(options)
   }
 }
 

@@ -66,3 +66,79 @@ test "output that is lost is reported" with scenarios {
     expect process.wait_for_exit(1m) == 3
   })
 }
+
+fn run_compare(template_rows: [Str], amount_lines: Str) -> CommandResult {
+  write_file("templates.csv", "name,template\n{template_rows.join("\n")}\n")
+  write_file("amounts.txt", amount_lines)
+  run_command("compare t templates.csv amounts.txt")
+}
+
+test "compare lists the words in order of their smallest examples" with scenarios {
+  expected = """
+    8 messages: 5 changed, 3 unchanged, 0 not compared
+
+    Changed, by last spoken word:
+      хорь: 1 message (from)
+        smallest: 20 in from
+        old: 20-ээс
+        new: 20-оос
+      мянга: 4 messages (from, to)
+        smallest: 9,000 in from
+        old: 9,000-ээс
+        new: 9,000-аас
+
+    """
+
+  with_tool(() => {
+    rows = [`from,{n:ablative}`, `to,{n:genitive}`]
+    expect run_compare(rows, "\u{feff}10,000\r\n\r\n 5 \r\n9,000\r\n20")
+      == CommandResult { stdout: expected }
+  })
+}
+
+test "compare reports what it couldn't compare, and exits with 1" with scenarios {
+  expected = """
+    1 message: 0 changed, 0 unchanged, 1 not compared
+
+    Missing from the tables:
+      no directive ending for the class a: 1 message (toward)
+        smallest: 5 in toward
+
+    The old filler failed:
+      KeyError: 'directive': 1 message (toward)
+        smallest: 5 in toward
+
+    """
+
+  with_tool(() => {
+    expect run_compare([`toward,{n:directive}`], "5") == CommandResult {
+      exit_code: 1,
+      stdout: expected,
+      stderr: "endings: 1 message couldn't be compared\n",
+    }
+  })
+}
+
+test "a message with several lines takes one line of the report" with scenarios {
+  with_tool(() => {
+    expect run_compare(["a,\"x\n\{n:ablative}\""], "20").stdout.ends_with("new: x\\n20-оос\n")
+  })
+}
+
+test "compare with no amounts has nothing to list" with scenarios {
+  with_tool(() => {
+    expect run_compare([`a,{n:ablative}`], "")
+      == CommandResult { stdout: "0 messages: 0 changed, 0 unchanged, 0 not compared\n" }
+  })
+}
+
+test "compare refuses a bad template or amount, and says where it is" with scenarios {
+  with_tool(() => {
+    expect run_compare(["a,x", "a,y"], "5")
+      == refused("templates.csv: line 3: an earlier template has this name")
+    expect run_compare([`a,{n`], "5")
+      == refused("templates.csv: line 2: a brace has no partner. To print one, double it")
+    expect run_compare(["a,x"], "5\n\n1,5\n")
+      == refused(`amounts.txt: line 3: "1,5" isn't an amount, such as 1500 or -1,500.25`)
+  })
+}

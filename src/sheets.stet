@@ -11,7 +11,7 @@ InvalidSheet is Shown {
 // What a row's handler fails with.
 pub data InvalidRow { reason: Text }
 
-fn Sheet.invalid(self, line: Int, reason: Str) -> InvalidSheet {
+pub fn Sheet.invalid(self, line: Int, reason: Str) -> InvalidSheet {
   InvalidSheet { name: @name, reason: "line {line}: {reason}" }
 }
 

@@ -1,0 +1,36 @@
+// Reads the templates and the amounts that the two fillers are compared on.
+import csv
+import ./amounts { Amount }
+import ./comparison { NamedTemplate }
+import ./sheets { InvalidRow, Sheet }
+import ./templates { Template }
+
+type Name = Text where not it.is_blank(), "can't be blank"
+data TemplateRow { name: Name, template: Text }
+TemplateRow is csv.Csv
+
+pub fn read_templates(sheet: Sheet) -> List<NamedTemplate> {
+  var named = List<NamedTemplate>(), names = Set<Text>()
+  sheet.each_row<TemplateRow>(row => {
+    if names.has(row.name) {
+      fail InvalidRow { reason: "an earlier template has this name" }
+    }
+
+    template = Template.parse(row.template) catch e { fail InvalidRow { reason: "{e}" } }
+    names.add(row.name)
+    named.push(NamedTemplate { name: row.name, template })
+  })
+
+  named
+}
+
+// This file has an amount on each line. It isn't CSV, so that 1,000 needs no quotes.
+pub fn read_amounts(sheet: Sheet) -> List<Amount> {
+  var found = List<Amount>()
+  for at, line in sheet.text.trim_prefix("\u{feff}").lines() {
+    if line.is_blank() { continue }
+    found.push(Amount.parse(line.trim()) catch e { fail sheet.invalid(at + 1, "{e}") })
+  }
+
+  found
+}
