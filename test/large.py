@@ -1,0 +1,32 @@
+#!/usr/bin/env python3
+"""Runs the built program, $PROGRAM, on many messages and on one very long amount."""
+
+import os
+import re
+import subprocess
+from pathlib import Path
+
+TABLES = Path(__file__).parent.parent / "sample" / "tables"
+
+
+def compare(amounts):
+    Path("templates.csv").write_text("name,template\nfrom,{n:ablative}\n")
+    Path("amounts.txt").write_text("\n".join(amounts))
+    command = [os.environ["PROGRAM"], "compare", TABLES, "templates.csv", "amounts.txt"]
+    return subprocess.run(command, capture_output=True, encoding="utf-8")
+
+
+# Of the numbers up to 100,000, those that end in 0 change, unless their last word is 90's. That
+# leaves 8 in each hundred, and the 1,000 round hundreds, of which 100 are round thousands.
+run = compare(f"{number:,}" for number in range(100_000, 0, -1))
+assert run.returncode == 0, run.stderr
+assert run.stdout.startswith("100,000 messages: 9,000 changed, 91,000 unchanged, 0 not compared\n")
+groups = re.findall(r"^  (\S+): ([\d,]+) messages .*\n    smallest: (\S+)", run.stdout, re.M)
+tens = "арав хорь гуч дөч тавь жар дал ная".split()
+expected = [(word, "1,000", f"{at}0") for at, word in enumerate(tens, 1)]
+assert groups == expected + [("зуу", "900", "100"), ("мянга", "100", "1,000")], groups
+
+long_amount = "123456789" * 100_000 + "20"
+run = compare([long_amount])
+assert run.returncode == 0, run.stderr
+assert run.stdout.endswith(f"    new: {long_amount}-оос\n")
