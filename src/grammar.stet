@@ -69,10 +69,52 @@ pub fn Grammar.last_word(self, number: Number) -> read Word {
   @words.get(numeral) else fail Missing.word(numeral)
 }
 
+// Whether a row of the tables covers this number in this case.
+pub spec fn Grammar.covers(self, number: Number, case: Text) -> Bool {
+  @words.get(number.last_numeral()) is some(word)
+    and (@exceptions.has((:number(number), case))
+      or @exceptions.has((:word(word.text), case))
+      or @endings.has((word.class, case)))
+}
+
+// Whether the row that applies to this number, the most specific one, gives this ending.
+pub spec fn Grammar.gives(self, number: Number, case: Text, ending: Str) -> Bool {
+  word = @words.get(number.last_numeral()) else return false
+  if @exceptions.get((:number(number), case)) is some(listed) { return listed == ending }
+  if @exceptions.get((:word(word.text), case)) is some(listed) { return listed == ending }
+  @endings.get((word.class, case)) is some(listed) and listed == ending
+}
+
 pub fn Grammar.ending(self, number: Number, case: Text) -> Text {
+  claim succeeds == @covers(number, case)
+  claim if succeeds { @gives(number, case, result) }
+
+  // Nothing is guessed: the translator wrote this very ending, for this case.
+  claim if succeeds {
+    (any key, listed in @endings { key.1 == case and listed == result })
+      or (any key, listed in @exceptions { key.1 == case and listed == result })
+  }
+
+  // The translator is never asked for an entry that's already there.
+  claim if fails Missing.word(numeral) { not @words.has(numeral) }
+  claim if fails Missing.ending(class, its_case) { not @endings.has((class, its_case)) }
+
   word = @last_word(number)
   @exceptions.get((:number(number), case))
     else @exceptions.get((:word(word.text), case))
     else @endings.get((word.class, case))
     else fail Missing.ending(word.class, case)
+}
+
+// Numbers that end in the same spoken word get the same ending, or both get none, unless one of
+// them is itself listed as an exception.
+pub proof fn same_word_same_ending(grammar: Grammar, a: Number, b: Number, case: Text) {
+  require grammar.words.get(a.last_numeral()) is some(word_a)
+    and grammar.words.get(b.last_numeral()) is some(word_b)
+    and word_a.text == word_b.text
+  require not grammar.exceptions.has((:number(a), case))
+  require not grammar.exceptions.has((:number(b), case))
+
+  claim grammar.covers(a, case) == grammar.covers(b, case)
+  claim if grammar.covers(a, case) { grammar.ending(a, case) == grammar.ending(b, case) }
 }
