@@ -78,11 +78,11 @@ pub spec fn Grammar.covers(self, number: Number, case: Text) -> Bool {
 }
 
 // Whether the row that applies to this number, the most specific one, gives this ending.
-pub spec fn Grammar.gives(self, number: Number, case: Text, ending: Str) -> Bool {
+pub spec fn Grammar.gives(self, number: Number, case: Text, ending: [u8]) -> Bool {
   word = @words.get(number.last_numeral()) else return false
-  if @exceptions.get((:number(number), case)) is some(listed) { return listed == ending }
-  if @exceptions.get((:word(word.text), case)) is some(listed) { return listed == ending }
-  @endings.get((word.class, case)) is some(listed) and listed == ending
+  if @exceptions.get((:number(number), case)) is some(listed) { return listed.bytes == ending }
+  if @exceptions.get((:word(word.text), case)) is some(listed) { return listed.bytes == ending }
+  @endings.get((word.class, case)) is some(listed) and listed.bytes == ending
 }
 
 pub fn Grammar.ending(self, number: Number, case: Text) -> Text {

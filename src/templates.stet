@@ -61,7 +61,22 @@ NoValue is Shown {
 // Every table entry that a message needs and lacks, once each.
 pub data Incomplete { missing: List<Missing> }
 
+// What a piece has to become. An amount is just as it was written, and then come a hyphen and the
+// ending that the tables give for it.
+spec fn Piece.becomes(self, values: Map<Text, Text>, grammar: Grammar, part: [u8]) -> Bool {
+  match self {
+    :text(text) => part == text.bytes
+    :value(name) => values.get(name) is some(value) and part == value.bytes
+    :inflected(name, case) => values.get(name) is some(written)
+      and part.starts_with(written.bytes + ['-'])
+      and Amount.parse(written) returns amount
+      and grammar.gives(amount.number, case, part[written.size + 1..])
+  }
+}
+
 fn Piece.fill(self, values: Map<Text, Text>, grammar: Grammar) -> Text {
+  claim if succeeds { @becomes(values, grammar, result) }
+
   match self {
     :text(text) => text
     :value(name) => values.get(name) else fail NoValue { name }
@@ -73,11 +88,25 @@ fn Piece.fill(self, values: Map<Text, Text>, grammar: Grammar) -> Text {
 }
 
 pub fn Template.fill(self, values: Map<Text, Text>, grammar: Grammar) -> Text {
-  var message = "", missing = List<Missing>()
-  for piece in @pieces {
-    message.add(piece.fill(values, grammar)) catch Missing(entry) { missing.push_unique(entry) }
+  // The message is what each piece becomes, in order, so it never lacks a digit or an ending.
+  claim if succeeds {
+    any texts: List<Text> {
+      result == texts.join("")
+        and texts.size == @pieces.size
+        and every at, piece in @pieces { piece.becomes(values, grammar, texts[at]) }
+    }
+  }
+
+  var parts = List<Text>(), missing = List<Missing>()
+  for at, piece in @pieces {
+    invariant if missing.is_empty() {
+      parts.size == at
+        and every done in 0..at { @pieces[done].becomes(values, grammar, parts[done]) }
+    }
+
+    parts.push(piece.fill(values, grammar)) catch Missing(entry) { missing.push_unique(entry) }
   }
 
   if not missing.is_empty() { fail Incomplete { missing } }
-  message
+  parts.join("")
 }
