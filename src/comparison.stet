@@ -9,6 +9,10 @@ pub data NamedTemplate { name: Text, template: Template }
 // One template with one amount. A version's text is none if it couldn't fill the message.
 pub data Message { template: Text, amount: Amount, before: Text?, after: Text? }
 
+fn Message.is_smaller_than(self, other: Message) -> Bool {
+  @amount.number.magnitude() < other.amount.number.magnitude()
+}
+
 // What a message is grouped under.
 pub type Heading = changed(word: Text) | missing(Missing) | old_filler_failed(reason: Text)
 
@@ -19,18 +23,28 @@ pub type Comparison {
   pub readonly unchanged: Int = 0,
   pub readonly changed: Int = 0,
   pub readonly not_compared: Int = 0,
+  filed: ProofOnly<List<(Heading, Message)>> = proof_only([]),  // all that was put in a group
 }
+  // Every message that was filed has its group, whose example is no larger than it.
+  claim every entry in @filed {
+    @groups.get(entry.0) is some(group) and not entry.1.is_smaller_than(group.smallest)
+  }
+
+  // A group's example is one of its own messages, and its count is exact.
+  claim every heading, group in @groups { @filed.has((heading, group.smallest)) }
+  claim every heading, group in @groups { group.count == @filed.count(entry => entry.0 == heading) }
 
 fn Comparison.file_under(edit self, heading: Heading, message: Message) {
+  claim @filed == old @filed + [(heading, message)]
+
+  @filed = proof_only(@filed + [(heading, message)])
   edit group = @groups.get_or_insert_by(heading, () => {
     Group { count: 0, templates: Set(), smallest: message }
   })
 
   group.count += 1
   group.templates.add(message.template)
-  if message.amount.number.magnitude() < group.smallest.amount.number.magnitude() {
-    group.smallest = message
-  }
+  if message.is_smaller_than(group.smallest) { group.smallest = message }
 }
 
 // Each slot that takes an ending gets the amount, so that a message has just one spoken word to be
