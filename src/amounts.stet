@@ -1,21 +1,42 @@
 // Reads amounts, and finds the last word that is spoken in each. An amount is kept as text, so it
 // can have any number of digits, and none is ever rounded.
+part proofs/amounts
+
+pub type Digit = Int where 0 <= it <= 9
 
 // The number that one word names, as a digit and the zeros after it: 7, 20, 100 or 1000000.
-pub data Numeral { digit: Int, zeros: Size }
+pub data Numeral { digit: Digit, zeros: Size }
 
 Numeral is Shown {
   fn text(self) -> Text { "{@digit}{"0".repeat(@zeros)}" }
 }
 
 // An amount without its formatting, so that 1,000 and +01000.00 are the same Number.
-pub data Number {
-  is_negative: Bool,
-  whole: Text,     // This has no leading zeros, so it's empty for 0.
-  fraction: Text,  // This is empty if the fraction is all zeros, which aren't spoken.
-}
+pub type Number { is_negative: Bool, whole: Text, fraction: Text }
+  // The whole part has no leading zeros, so it's empty for 0.
+  claim only_digits(@whole) and not @whole.starts_with("0")
+
+  // A fraction of only zeros isn't spoken, so it's left empty.
+  claim only_digits(@fraction) and (@fraction.is_empty() or not only_zeros(@fraction))
 
 pub type Amount { pub readonly written: Text, pub readonly number: Number }
+  // The number is the one that's written, with no digit lost, added or moved across the point.
+  claim @number.is_negative == @written.starts_with("-")
+  claim @number.whole == whole_digits(@written).trim_start_chars("0")
+  claim @number.fraction
+    == if only_zeros(fraction_digits(@written)) { [] } else { fraction_digits(@written) }
+
+spec fn only_digits(text: [u8]) -> Bool {
+  every byte in text { '0' <= byte <= '9' }
+}
+
+spec fn only_zeros(text: [u8]) -> Bool {
+  every byte in text { byte == '0' }
+}
+
+spec fn digits_in(text: [u8]) -> [u8] { text.filter(byte => '0' <= byte <= '9') }
+spec fn whole_digits(written: [u8]) -> [u8] { digits_in(written.cut('.').0) }
+spec fn fraction_digits(written: [u8]) -> [u8] { written.cut('.').1 else [] }
 
 pub data NotAnAmount { written: Text }
 
@@ -29,12 +50,15 @@ fn is_digits(text: Str) -> Bool {
 
 // Groups must have three digits, so that a decimal comma, as in 1,5, isn't misread.
 fn ungrouped(text: Str) -> Text? {
+  claim if result is some(digits) { digits == digits_in(text) }
+
   if is_digits(text) { return text }
   for separator in [",", " ", "\u{a0}", "\u{202f}"] {
     groups = text.split_text(separator)
     if groups.all(group => is_digits(group))
         and groups[0].size <= 3
         and groups[1..].all(group => group.size == 3) {
+      proof separators_are_dropped(text, separator)
       return groups.join("")
     }
   }
@@ -44,6 +68,7 @@ fn ungrouped(text: Str) -> Text? {
 
 pub fn Amount.parse(written: Str) -> Amount {
   claim if succeeds { result.written == written }
+  claim if not written.is_empty() and only_digits(written) { succeeds }
 
   unsigned = written.strip_prefix("-") else written.trim_prefix("+")
   (before_point, after_point) = unsigned.cut('.')

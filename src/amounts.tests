@@ -1,3 +1,5 @@
+import ./drawn { DrawnAmount }
+
 fn last(written: Str) -> Text { "{Amount.parse(written).number.last_numeral()}" }
 
 test "units, tens, hundreds and each scale end in different words" {
@@ -21,6 +23,13 @@ test "formatting is kept, and doesn't change the number" {
   amount = Amount.parse(written)
   expect amount.written == written
   expect amount.number == Number { is_negative: false, whole: "1000", fraction: "" }
+}
+
+test "every way of writing an amount is accepted" (drawn: DrawnAmount) {
+  number = Amount.parse(drawn.written()).number
+  expect number.is_negative == (drawn.sign == :minus)
+  expect number.whole == drawn.whole().trim_start_chars("0")
+  expect number.fraction == if drawn.decimals.sum() == 0 { "" } else { drawn.fraction() }
 }
 
 test "anything else is refused" {
