@@ -2,10 +2,14 @@
 // can have any number of digits, and none is ever rounded.
 part proofs/amounts
 
+import ./speech { Said, last_said, say, say_scaled }
+
 pub type Digit = Int where 0 <= it <= 9
 
 // The number that one word names, as a digit and the zeros after it: 7, 20, 100 or 1000000.
 pub data Numeral { digit: Digit, zeros: Size }
+
+pub spec fn Numeral.said(self) -> Said { Said { digit: @digit, zeros: @zeros } }
 
 Numeral is Shown {
   fn text(self) -> Text { "{@digit}{"0".repeat(@zeros)}" }
@@ -37,6 +41,21 @@ spec fn only_zeros(text: [u8]) -> Bool {
 spec fn digits_in(text: [u8]) -> [u8] { text.filter(byte => '0' <= byte <= '9') }
 spec fn whole_digits(written: [u8]) -> [u8] { digits_in(written.cut('.').0) }
 spec fn fraction_digits(written: [u8]) -> [u8] { written.cut('.').1 else [] }
+
+spec fn value(digits: [u8]) -> Int { value_of_digits(digits, 10) }
+
+// The word that saying this amount aloud ends in.
+pub spec fn last_spoken(written: [u8]) -> Said? {
+  last_said(value(whole_digits(written)), value(fraction_digits(written)))
+}
+
+// The word that's looked up for an amount is the last one that's spoken.
+pub proof fn Amount.ends_as_spoken(self) {
+  claim last_spoken(@written) == @number.last_numeral().said()
+
+  leading_zeros_add_nothing(whole_digits(@written))
+  zeros_are_zero(fraction_digits(@written))
+}
 
 pub data NotAnAmount { written: Text }
 
@@ -88,7 +107,12 @@ pub fn Amount.parse(written: Str) -> Amount {
 // Words are spoken from the largest to the smallest and zeros are silent, so the place of the last
 // digit that isn't 0 decides.
 fn last_numeral_of(digits: [u8]) -> Numeral {
+  proved require only_digits(digits)
+  claim say(value(digits)).last() == result.said()
+
+  proof zeros_are_zero(digits)
   at = digits.find_last_where(digit => digit != '0') else return Numeral { digit: 0, zeros: 0 }
+  proof last_word_by_place(digits, at, 0)
   zeros = digits.size - 1 - at
   match zeros {
     0 | 1 => Numeral { digit: Int(digits[at]) - '0', zeros }  // Each unit and ten has a word.
@@ -99,11 +123,16 @@ fn last_numeral_of(digits: [u8]) -> Numeral {
 
 // A fraction's digits are spoken last: 1.25 is "one, of a hundred twenty five".
 pub fn Number.last_numeral(self) -> Numeral {
+  claim last_said(value(@whole), value(@fraction)) == result.said()
+
+  proof zeros_are_zero(@fraction)
   last_numeral_of(if @fraction.is_empty() { @whole } else { @fraction })
 }
 
 // Returns none unless one word names the whole number.
 pub fn Number.as_numeral(self) -> Numeral? {
+  claim if result is some(found) { found == @last_numeral() }
+
   numeral = @last_numeral()
   if self == numeral.number() { numeral } else { none }
 }

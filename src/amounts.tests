@@ -75,6 +75,16 @@ test "the last word is the one that saying the whole number ends in" {
   }
 }
 
+test "a number has a word of its own only if it's the word that it ends in" {
+  for leading in 0..120 {
+    for zeros in 0..15 {
+      number = leading * 10.pow(zeros)
+      named = Amount.parse("{number}").number.as_numeral().map(numeral => "{numeral}")
+      expect named == if spoken(number).last() == number { "{number}" } else { none }
+    }
+  }
+}
+
 test "no text crashes the reader" (written: Text) {
   _ = last(written) catch _ { "" }
 }

@@ -1,5 +1,5 @@
 // Chooses the ending for a number, from what the translator supplied and nothing else.
-import ./amounts { Number, Numeral }
+import ./amounts { Amount, Number, Numeral, last_spoken }
 
 pub data Word { text: Text, class: Text }
 
@@ -117,4 +117,25 @@ pub proof fn same_word_same_ending(grammar: Grammar, a: Number, b: Number, case:
 
   claim grammar.covers(a, case) == grammar.covers(b, case)
   claim if grammar.covers(a, case) { grammar.ending(a, case) == grammar.ending(b, case) }
+}
+
+// The ending follows the last word that's spoken. Unless the number is itself listed as an
+// exception, an amount gets the ending that the tables give for that word, whatever its digits are.
+pub proof fn ending_follows_speech(grammar: Grammar, amount: Amount, numeral: Numeral, case: Text) {
+  require last_spoken(amount.written) == numeral.said()
+  require not grammar.exceptions.has((:number(amount.number), case))
+
+  claim if not grammar.words.has(numeral) {
+    grammar.ending(amount.number, case) fails Missing.word(named) and named == numeral
+  }
+
+  claim if grammar.words.get(numeral) is some(word) {
+    if (grammar.exceptions.get((:word(word.text), case))
+          else grammar.endings.get((word.class, case)))
+        is some(listed) {
+      grammar.ending(amount.number, case) == listed
+    }
+  }
+
+  amount.ends_as_spoken()
 }
