@@ -99,3 +99,17 @@ test "magnitudes are ordered as the amounts' distances from zero are" (a: i32, b
 }
 
 expect Amount.parse("1.5").number.magnitude() == Amount.parse("-01.50").number.magnitude()
+
+test "magnitudes are ordered however the amounts are written" (a: DrawnAmount, b: DrawnAmount) {
+  (first, second) = (Amount.parse(a.written()).number, Amount.parse(b.written()).number)
+  expect (first.magnitude() < second.magnitude()) == (a.distance() < b.distance())
+}
+
+test "fractions of different lengths are ordered by value" {
+  rising = ["0", "0.001", "-0.01", "0.0999", "0.1", "0.100001", "0.25", "0.3", "0009.99", "10"].map(
+    written => Amount.parse(written).number
+  )
+  for i, a in rising {
+    for j, b in rising { expect (a.magnitude() < b.magnitude()) == (i < j) }
+  }
+}

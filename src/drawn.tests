@@ -36,6 +36,13 @@ pub fn DrawnAmount.whole(self) -> Text {
 
 pub fn DrawnAmount.fraction(self) -> Text { joined(@decimals) }
 
+// The distance from zero, in thousandths.
+pub fn DrawnAmount.distance(self) -> i128 {
+  var total: i128 = 0
+  for digit in (@whole() + @fraction().pad_end(3, '0')).bytes { total = total * 10 + (digit - '0') }
+  total
+}
+
 pub fn DrawnAmount.written(self) -> Text {
   whole = @whole()
   var written: Text = @sign.text
