@@ -85,8 +85,16 @@ pub spec fn Grammar.gives(self, number: Number, case: Text, ending: [u8]) -> Boo
   @endings.get((word.class, case)) is some(listed) and listed.bytes == ending
 }
 
+// Whether this is the entry that has to be added before this number can get its ending: its last
+// word, or else the ending for that word's class.
+pub spec fn Grammar.lacks(self, number: Number, case: Text, entry: Missing) -> Bool {
+  word = @words.get(number.last_numeral()) else return entry == :word(number.last_numeral())
+  not @covers(number, case) and entry == :ending(word.class, case)
+}
+
 pub fn Grammar.ending(self, number: Number, case: Text) -> Text {
   claim succeeds == @covers(number, case)
+  claim if fails Missing(entry) { @lacks(number, case, entry) }
   claim if succeeds { @gives(number, case, result) }
 
   // Nothing is guessed: the translator wrote this very ending, for this case.

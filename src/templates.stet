@@ -1,6 +1,6 @@
 // The new filler. Its templates are written as the old one's are: {name} is a value, {name:case} is
 // an amount with its ending, and a doubled brace is a brace.
-import ./amounts { Amount }
+import ./amounts { Amount, NotAnAmount }
 import ./grammar { Grammar, Missing }
 
 pub type Piece = text(Text) | value(name: Text) | inflected(name: Text, case: Text)
@@ -74,8 +74,38 @@ spec fn Piece.becomes(self, values: Map<Text, Text>, grammar: Grammar, part: [u8
   }
 }
 
+// Whether a slot has its value, which has to be an amount if it takes an ending.
+pub spec fn Piece.has_value(self, values: Map<Text, Text>) -> Bool {
+  match self {
+    :text(_) => true
+    :value(name) => values.has(name)
+    :inflected(name, _) => values.get(name) is some(written) and Amount.parse(written) succeeds
+  }
+}
+
+// Whether the tables have what a slot's amount needs.
+pub spec fn Piece.is_covered(self, values: Map<Text, Text>, grammar: Grammar) -> Bool {
+  :inflected(name, case) = self else return true
+  values.get(name) is some(written)
+    and Amount.parse(written) returns amount
+    and grammar.covers(amount.number, case)
+}
+
+// Whether a slot's amount gets no ending for want of this entry.
+pub spec fn Piece.needs(self, values: Map<Text, Text>, grammar: Grammar, entry: Missing) -> Bool {
+  self is :inflected(name, case)
+    and values.get(name) is some(written)
+    and Amount.parse(written) returns amount
+    and grammar.lacks(amount.number, case, entry)
+}
+
 fn Piece.fill(self, values: Map<Text, Text>, grammar: Grammar) -> Text {
   claim if succeeds { @becomes(values, grammar, result) }
+  claim succeeds == (@has_value(values) and @is_covered(values, grammar))
+  claim (fails NoValue or fails NotAnAmount) == not @has_value(values)
+  claim every entry: Missing {
+    @needs(values, grammar, entry) == (fails Missing(named) and named == entry)
+  }
 
   match self {
     :text(text) => text
@@ -97,11 +127,33 @@ pub fn Template.fill(self, values: Map<Text, Text>, grammar: Grammar) -> Text {
     }
   }
 
+  // It's filled whenever each slot has its value, and the tables cover each amount.
+  claim succeeds == every piece in @pieces {
+    piece.has_value(values) and piece.is_covered(values, grammar)
+  }
+
+  // If it's only the tables that fall short, it names each entry that's needed, once, and no other.
+  claim (succeeds or fails Incomplete) == every piece in @pieces { piece.has_value(values) }
+  claim if fails Incomplete(incomplete) {
+    not incomplete.missing.is_empty() and every entry: Missing {
+      incomplete.missing.count(named => named == entry)
+        == if @pieces.any(piece => piece.needs(values, grammar, entry)) { 1 } else { 0 }
+    }
+  }
+
   var parts = List<Text>(), missing = List<Missing>()
   for at, piece in @pieces {
     invariant if missing.is_empty() {
       parts.size == at
         and every done in 0..at { @pieces[done].becomes(values, grammar, parts[done]) }
+    }
+
+    invariant every done in 0..at { @pieces[done].has_value(values) }
+    invariant missing.is_empty()
+      == every done in 0..at { @pieces[done].is_covered(values, grammar) }
+    invariant every entry: Missing {
+      missing.count(named => named == entry)
+        == if @pieces[..at].any(done => done.needs(values, grammar, entry)) { 1 } else { 0 }
     }
 
     parts.push(piece.fill(values, grammar)) catch Missing(entry) { missing.push_unique(entry) }
