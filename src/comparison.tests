@@ -51,6 +51,18 @@ test "a message that neither version can fill is listed for both, and counted on
   expect result.groups.has(:missing(:ending("a", "directive")))
 }
 
+test "a message is listed under every one of its reasons, and once under each" {
+  result = compared([`{n:directive} {n:vocative} {n:dative} {n:privative} {n:vocative}`], ["5"])
+  expect result.totals() == (0, 0, 1)
+  expect result.groups.keys() == [
+    :old_filler_failed("KeyError: 'directive'"),
+    :missing(:ending("a", "directive")),
+    :missing(:ending("a", "vocative")),
+    :missing(:ending("a", "privative")),
+  ]
+  expect result.groups.all((_, group) => group.count == 1)
+}
+
 test "a failure of the old filler isn't taken for a change" {
   OldFiller.fill.answer_next(glue.LibraryError { message: "broken" })
   result = compared([`{n:ablative}`], ["20", "20"])
