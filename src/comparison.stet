@@ -1,8 +1,11 @@
 // Fills templates through both versions, and groups the messages that don't come out the same.
+part proofs/comparison
+
+import glue
 import ./amounts { Amount, magnitude_orders_by_size, nearer_zero_is_transitive }
 import ./grammar { Grammar, Missing }
 import ./old_filler { OldFiller }
-import ./templates { Incomplete, Template }
+import ./templates { Incomplete, Piece, Template }
 
 pub data NamedTemplate { name: Text, template: Template }
 
@@ -132,6 +135,10 @@ fn Comparison.add(edit self, message: Message) {
 // Each slot that takes an ending gets the amount, so that a message has just one spoken word to be
 // grouped under. Any other slot is left showing its name.
 fn values_for(template: Template, amount: Amount) -> Map<Text, Text> {
+  claim every piece in template.pieces {
+    if piece is :inflected(name, _) { result.get(name) == amount.written }
+  }
+
   var values = Map<Text, Text>()
   for piece in template.pieces {
     match piece {
@@ -144,8 +151,64 @@ fn values_for(template: Template, amount: Amount) -> Map<Text, Text> {
   values
 }
 
+// Whether both versions filled the message, and it didn't come out the same.
+spec fn Message.differs(self) -> Bool {
+  @before is some(before) and @after is some(after) and before != after
+}
+
+// Whether a slot gets no ending for this amount, for want of this entry.
+spec fn needs(template: Template, amount: Amount, grammar: Grammar, entry: Missing) -> Bool {
+  any piece in template.pieces {
+    piece is :inflected(_, case) and grammar.lacks(amount.number, case, entry)
+  }
+}
+
+// Whether a message has the headings that it should, and no others.
+spec fn Message.is_headed_rightly(self, template: Template, grammar: Grammar) -> Bool {
+  numeral = @amount.number.last_numeral()
+  spoken = grammar.words.get(numeral)
+  (every word: Text {
+    @headings.has(:changed(word)) == (@differs() and spoken is some(found) and found.text == word)
+  })
+    and (every entry: Missing {
+      @headings.has(:missing(entry))
+        == (needs(template, @amount, grammar, entry)
+          or (@differs() and spoken is none and entry == :word(numeral)))
+    })
+    and @headings.any(heading => heading is :old_filler_failed(_)) == (@before is none)
+    and (@outcome() == :changed) == (@differs() and spoken is not none)
+    and (@outcome() == :unchanged) == (@before is not none and @before == @after)
+}
+
+// Whether a message is this template with this amount, and has the new filler's text if it has any.
+spec fn Message.is_of(self, named: NamedTemplate, amount: Amount, grammar: Grammar) -> Bool {
+  opaque
+  values = values_for(named.template, amount)
+  @template == named.name
+    and @amount == amount
+    and (if @after is some(text) {
+      named.template.fill(values, grammar) returns filled and filled == text
+    } else {
+      named.template.fill(values, grammar) fails Incomplete
+    })
+    and @is_headed_rightly(named.template, grammar)
+}
+
 fn fill_both(named: NamedTemplate, amount: Amount, grammar: Grammar) -> Message {
+  claim result.is_of(named, amount, grammar)
   claim has_no_repeats(result.headings)
+
+  // The old text is the old filler's one answer, for the same template and values.
+  claim OldFiller.fill.calls.map(call => call.result) == [result.before]
+  claim every reason: Text {
+    if result.headings.has(:old_filler_failed(reason)) {
+      any OldFiller.fill failed glue.LibraryError(error) { error.message == reason }
+    }
+  }
+
+  claim before OldFiller.fill(source, given) {
+    source == named.template.source and given == values_for(named.template, amount)
+  }
 
   values = values_for(named.template, amount)
   var headings = List<Heading>()
@@ -156,9 +219,35 @@ fn fill_both(named: NamedTemplate, amount: Amount, grammar: Grammar) -> Message 
 
   after: Text? = named.template.fill(values, grammar) catch e {
     Incomplete(incomplete) = e else panic("every slot has a value, and the amount was parsed")
-    for entry in incomplete.missing { headings.push_unique(:missing(entry)) }
+    spec earlier = headings
+    for at, entry in incomplete.missing {
+      invariant has_no_repeats(headings)
+      invariant every heading: Heading {
+        headings.has(heading)
+          == (earlier.has(heading)
+            or (heading is :missing(done) and incomplete.missing[..at].has(done)))
+      }
+
+      headings.push_unique(:missing(entry))
+    }
+
+    prove every entry: Missing {
+      incomplete.missing.has(entry)
+        == named.template.pieces.any(piece => piece.needs(values, grammar, entry))
+    }
+
+    prove headings.has(:missing(incomplete.missing[0]))
     none
   }
+
+  proof needs_of_slots(named.template, amount, values, grammar)
+  prove every entry: Missing {
+    headings.has(:missing(entry)) == needs(named.template, amount, grammar, entry)
+  }
+
+  prove every word: Text { not headings.has(:changed(word)) }
+  prove headings.any(heading => heading is :old_filler_failed(_)) == (before is none)
+  prove headings.is_empty() == (before is not none and after is not none)
 
   if headings.is_empty() and before != after {
     // The word can only be missing here if the template has no ending, and changed in another way.
@@ -175,9 +264,38 @@ pub fn compare(
   examples: [Amount],
   grammar: Grammar,
 ) -> Comparison {
+  // There's one message for each amount in each template, and the groups and totals are of those.
+  spec width = named_templates.size
+  claim result.messages.size == examples.size * width
+  claim every at, message in result.messages {
+    message.is_of(named_templates[at % width], examples[at / width], grammar)
+  }
+
+  claim OldFiller.fill.calls.map(call => call.result)
+    == result.messages.map(message => message.before)
+
   var comparison = Comparison {}
-  for amount in examples {
-    for named in named_templates { comparison.add(fill_both(named, amount, grammar)) }
+  for row, amount in examples {
+    invariant comparison.messages.size == row * width
+    invariant every at, message in comparison.messages {
+      message.is_of(named_templates[at % width], examples[at / width], grammar)
+    }
+
+    invariant OldFiller.fill.calls.map(call => call.result)
+      == comparison.messages.map(message => message.before)
+
+    for column, named in named_templates {
+      invariant comparison.messages.size == row * width + column
+      invariant every at, message in comparison.messages {
+        message.is_of(named_templates[at % width], examples[at / width], grammar)
+      }
+
+      invariant OldFiller.fill.calls.map(call => call.result)
+        == comparison.messages.map(message => message.before)
+
+      proof index_splits(row, column, width)
+      comparison.add(fill_both(named, amount, grammar))
+    }
   }
 
   comparison

@@ -86,17 +86,16 @@ pub spec fn Piece.has_value(self, values: Map<Text, Text>) -> Bool {
 // Whether the tables have what a slot's amount needs.
 pub spec fn Piece.is_covered(self, values: Map<Text, Text>, grammar: Grammar) -> Bool {
   :inflected(name, case) = self else return true
-  values.get(name) is some(written)
-    and Amount.parse(written) returns amount
-    and grammar.covers(amount.number, case)
+  any amount: Amount {
+    values.get(name) == amount.written and grammar.covers(amount.number, case)
+  }
 }
 
 // Whether a slot's amount gets no ending for want of this entry.
 pub spec fn Piece.needs(self, values: Map<Text, Text>, grammar: Grammar, entry: Missing) -> Bool {
-  self is :inflected(name, case)
-    and values.get(name) is some(written)
-    and Amount.parse(written) returns amount
-    and grammar.lacks(amount.number, case, entry)
+  self is :inflected(name, case) and any amount: Amount {
+    values.get(name) == amount.written and grammar.lacks(amount.number, case, entry)
+  }
 }
 
 fn Piece.fill(self, values: Map<Text, Text>, grammar: Grammar) -> Text {
@@ -104,7 +103,8 @@ fn Piece.fill(self, values: Map<Text, Text>, grammar: Grammar) -> Text {
   claim succeeds == (@has_value(values) and @is_covered(values, grammar))
   claim (fails NoValue or fails NotAnAmount) == not @has_value(values)
   claim every entry: Missing {
-    @needs(values, grammar, entry) == (fails Missing(named) and named == entry)
+    (@has_value(values) and @needs(values, grammar, entry))
+      == (fails Missing(named) and named == entry)
   }
 
   match self {

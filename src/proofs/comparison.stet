@@ -1,0 +1,46 @@
+// Lemmas for the claims in comparison.stet.
+part of comparison
+
+spec fn takes_amount(piece: Piece, amount: Amount, values: Map<Text, Text>) -> Bool {
+  if piece is :inflected(name, _) { values.get(name) == amount.written }
+}
+
+// An amount's text decides its number, so a slot needs what the amount needs.
+proof fn needs_of_slot(piece: Piece, amount: Amount, values: Map<Text, Text>, grammar: Grammar) {
+  require takes_amount(piece, amount, values)
+  claim every entry: Missing {
+    piece.needs(values, grammar, entry)
+      == (piece is :inflected(_, case) and grammar.lacks(amount.number, case, entry))
+  }
+
+  claim if piece.is_covered(values, grammar) {
+    every entry: Missing { not piece.needs(values, grammar, entry) }
+  }
+}
+
+proof fn needs_of_slots(
+  template: Template,
+  amount: Amount,
+  values: Map<Text, Text>,
+  grammar: Grammar,
+) {
+  require every piece in template.pieces { takes_amount(piece, amount, values) }
+  claim every entry: Missing {
+    template.pieces.any(piece => piece.needs(values, grammar, entry))
+      == needs(template, amount, grammar, entry)
+  }
+
+  claim if every piece in template.pieces { piece.is_covered(values, grammar) } {
+    every entry: Missing { not needs(template, amount, grammar, entry) }
+  }
+
+  prove every piece in template.pieces {
+    every entry: Missing {
+      piece.needs(values, grammar, entry)
+          == (piece is :inflected(_, case) and grammar.lacks(amount.number, case, entry))
+        and not (piece.is_covered(values, grammar) and piece.needs(values, grammar, entry))
+    }
+  } by {
+    needs_of_slot(piece, amount, values, grammar)
+  }
+}
