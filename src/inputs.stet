@@ -24,10 +24,23 @@ pub fn read_templates(sheet: Sheet) -> List<NamedTemplate> {
   named
 }
 
+spec fn entries(lines: [Str]) -> [[u8]] {
+  lines.filter(line => not line.is_blank()).map(line => line.trim())
+}
+
 // This file has an amount on each line. It isn't CSV, so that 1,000 needs no quotes.
 pub fn read_amounts(sheet: Sheet) -> List<Amount> {
+  // Each line that isn't blank gives one amount, in order, and only the spaces around it are lost.
+  claim if succeeds {
+    result.map(amount => amount.written.bytes)
+      == entries(sheet.text.trim_prefix("\u{feff}").lines())
+  }
+
   var found = List<Amount>()
-  for at, line in sheet.text.trim_prefix("\u{feff}").lines() {
+  lines = sheet.text.trim_prefix("\u{feff}").lines()
+  for at, line in lines {
+    invariant found.map(amount => amount.written.bytes) == entries(lines[..at])
+
     if line.is_blank() { continue }
     found.push(Amount.parse(line.trim()) catch e { fail sheet.invalid(at + 1, "{e}") })
   }

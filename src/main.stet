@@ -51,6 +51,8 @@ const exit_output_lost: u8 = 3
 // Why a run ends early, with a line for the user about each thing that's wrong.
 data Stop { exit_code: u8, reasons: List<Text> }
 
+claim never uses Stdout except [print, cli.read, cli.report]
+
 fn bad_input(reason: Text) -> Stop { Stop { exit_code: exit_bad_input, reasons: [reason] } }
 
 fn read_text(path: Path) -> Text {
@@ -71,14 +73,27 @@ fn read_grammar(folder: Path) -> Grammar {
 }
 
 fn print(text: Str) {
+  claim if succeeds { io.printed() == text.bytes }
+
   io.write_stdout(text) catch e {
     fail Stop { exit_code: exit_output_lost, reasons: ["the output is incomplete: {e}"] }
   }
 }
 
+spec fn has_pair(values: Map<Text, Text>, argument: Str) -> Bool {
+  argument.cut('=') is (name, some(given)) and values.get(name) is some(value) and value == given
+}
+
 fn parse_values(arguments: [Text]) -> Map<Text, Text> {
+  // Each NAME=VALUE gives that name just that value, and there are no other values.
+  claim if succeeds {
+    result.size == arguments.size and every argument in arguments { has_pair(result, argument) }
+  }
+
   var values = Map<Text, Text>()
-  for argument in arguments {
+  for at, argument in arguments {
+    invariant values.size == at and every done in arguments[..at] { has_pair(values, done) }
+
     (name, some(value)) = argument.cut('=') else fail bad_input("\"{argument}\" isn't NAME=VALUE")
     if values.has(name) { fail bad_input("{name} has two values") }
     values[name] = value
@@ -88,6 +103,17 @@ fn parse_values(arguments: [Text]) -> Map<Text, Text> {
 }
 
 fn fill(options: Fill) {
+  // All that's printed is the given template, filled with the given values by the given tables.
+  claim print.calls.size <= 1 and if succeeds { print returned _ }
+  claim before print(text) {
+    last read_grammar(folder) returned grammar
+      and folder.display() == options.tables.path().display()
+      and Template.parse(options.template) returns template
+      and parse_values(options.values) returns values
+      and template.fill(values, grammar) returns message
+      and text == message + "\n"
+  }
+
   template = Template.parse(options.template) catch e { fail bad_input("{e}") }
   values = parse_values(options.values)
   grammar = read_grammar(options.tables.path())
@@ -106,6 +132,23 @@ fn fill(options: Fill) {
 }
 
 fn compare(options: Compare) {
+  // All that's printed is the report on the templates, amounts and tables that were read.
+  claim print.calls.size <= 1 and if succeeds { print returned _ }
+  claim before comparison.compare(compared_templates, compared_amounts, used) {
+    (last inputs.read_templates returned found and found == compared_templates)
+      and (last inputs.read_amounts returned listed and listed == compared_amounts)
+      and (last read_grammar returned supplied and identical(supplied, used))
+  }
+
+  claim before print(text) {
+    last comparison.compare returned found and text == report.render(found)
+  }
+
+  // It only succeeds if every message was compared.
+  claim if succeeds {
+    last comparison.compare returned found and found.not_compared == 0
+  }
+
   grammar = read_grammar(options.tables.path())
   template_sheet = read_sheet(options.templates)
   amount_sheet = read_sheet(options.amounts)

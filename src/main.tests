@@ -28,6 +28,26 @@ test "fill prints the message" with scenarios {
   })
 }
 
+const fives: List<Text> = [
+  "005",
+  "+5",
+  "-05.000",
+  "0.50005",
+  "0,005",
+  "1 005",
+  "1\u{a0}005",
+  "1\u{202f}005",
+]
+
+test "fill prints an amount just as it was given" with scenarios {
+  with_tool(() => {
+    for written in fives {
+      expect run_command("fill t '\{n:ablative} \{n}' 'n={written}'")
+        == CommandResult { stdout: "{written}-аас {written}\n" }
+    }
+  })
+}
+
 test "fill prints no message if the tables lack an entry" with scenarios {
   with_tool(() => {
     expect run_command(`fill t '{a:directive} {b:dative}' a=20 b=2000000000000000`)
@@ -93,6 +113,15 @@ test "compare lists the words in order of their smallest examples" with scenario
     rows = [`from,{n:ablative}`, `to,{n:genitive}`]
     expect run_compare(rows, "\u{feff}10,000\r\n\r\n 5 \r\n9,000\r\n20")
       == CommandResult { stdout: expected }
+  })
+}
+
+test "compare shows an amount just as it was given" with scenarios {
+  with_tool(() => {
+    for written in ["0020", "+20", "-020.000", "0.20", "0,020", "1\u{a0}020", "1\u{202f}020"] {
+      expect run_compare([`a,{n:ablative}`], written).stdout
+        .ends_with("    smallest: {written} in a\n    old: {written}-ээс\n    new: {written}-оос\n")
+    }
   })
 }
 
