@@ -25,9 +25,20 @@ pub table Refusal | message: Str {
   unknown_case    | "the exception is for a case that no class has an ending for"
 }
 
-pub fn Grammar.new() -> Grammar { Grammar {} }
+// There are no built-in entries. Each of the methods below adds the one that it's given.
+pub fn Grammar.new() -> Grammar {
+  claim result.words.is_empty() and result.endings.is_empty() and result.exceptions.is_empty()
+
+  Grammar {}
+}
 
 pub fn Grammar.add_word(edit self, numeral: Numeral, word: Word) {
+  claim if succeeds {
+    SpecMap.of(@words) == SpecMap.of(old @words).with_entry(numeral, word)
+  }
+
+  claim identical(self, Grammar { ..old self, words: @words })
+
   if @words.has(numeral) { fail Refusal.repeated }
   if @words.any((_, other) => other.text == word.text and other.class != word.class) {
     fail Refusal.second_class
@@ -37,12 +48,24 @@ pub fn Grammar.add_word(edit self, numeral: Numeral, word: Word) {
 }
 
 pub fn Grammar.add_ending(edit self, class: Text, case: Text, ending: Text) {
+  claim if succeeds {
+    SpecMap.of(@endings) == SpecMap.of(old @endings).with_entry((class, case), ending)
+  }
+
+  claim identical(self, Grammar { ..old self, endings: @endings })
+
   if @endings.has((class, case)) { fail Refusal.repeated }
   @endings[(class, case)] = ending
 }
 
 // Add the words and the endings first.
 pub fn Grammar.add_exception(edit self, subject: Subject, case: Text, ending: Text) {
+  claim if succeeds {
+    SpecMap.of(@exceptions) == SpecMap.of(old @exceptions).with_entry((subject, case), ending)
+  }
+
+  claim identical(self, Grammar { ..old self, exceptions: @exceptions })
+
   if @exceptions.has((subject, case)) { fail Refusal.repeated }
   if subject is :word(text) and not @words.any((_, word) => word.text == text) {
     fail Refusal.unknown_word

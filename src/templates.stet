@@ -4,7 +4,11 @@ import ./amounts { Amount, NotAnAmount }
 import ./grammar { Grammar, Missing }
 
 pub type Piece = text(Text) | value(name: Text) | inflected(name: Text, case: Text)
+
 pub type Template { pub readonly source: Text, pub readonly pieces: List<Piece> }
+  // The pieces are the whole of the source, in order, and no slot is left in them as plain text.
+  claim @pieces.flat_map(piece => piece.source()) == @source.bytes
+  claim every piece in @pieces { piece.hides_no_slot() }
 
 pub type InvalidTemplate = unmatched_brace | invalid_slot(Text)
 
@@ -23,7 +27,24 @@ fn is_name(text: Str) -> Bool {
   not text.is_empty() and not text.chars.any(char => char is '{' | ':' | '=' or char.is_space())
 }
 
+// How a piece is written in a template.
+spec fn Piece.source(self) -> [u8] {
+  match self {
+    :text(text) => if text == `{` or text == `}` { text.bytes + text.bytes } else { text.bytes }
+    :value(name) => ['{'] + name.bytes + ['}']
+    :inflected(name, case) => ['{'] + name.bytes + [':'] + case.bytes + ['}']
+  }
+}
+
+spec fn Piece.hides_no_slot(self) -> Bool {
+  if self is :text(text) {
+    text.size == 1 or every byte in text.bytes { byte is not '{' | '}' }
+  }
+}
+
 fn parse_slot(slot: Str) -> Piece {
+  claim if succeeds { result.source() == ['{'] + slot.bytes + ['}'] }
+
   match slot.cut(':') {
     (name, none) if is_name(name) => :value(name)
     (name, some(case)) if is_name(name) and is_name(case) => :inflected(name, case)
@@ -32,8 +53,13 @@ fn parse_slot(slot: Str) -> Piece {
 }
 
 pub fn Template.parse(source: Str) -> Template {
+  claim if succeeds { result.source == source }
+
   var pieces = List<Piece>(), rest: Str = source
   while not rest.is_empty() {
+    invariant pieces.flat_map(piece => piece.source()) + rest.bytes == source.bytes
+    invariant every piece in pieces { piece.hides_no_slot() }
+
     text_size = rest.find_in(braces) else rest.size
     if text_size > 0 {
       pieces.push(:text(rest[..text_size]))

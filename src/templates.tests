@@ -56,3 +56,16 @@ test "a template means what it meant to the old filler" (fragments: List<Fragmen
   message = fill(source, [("n", "5")]) catch _ { return }
   expect message == OldFiller.fill(source, Map.of_pairs([("n", "5")]))
 }
+
+table Part  | source: Str    | filled: Str {
+  open      | `{{`           | `{`
+  close     | `}}`           | `}`
+  text      | "ө: 007="      | "ө: 007="
+  plain     | `{n}`          | "05"
+  inflected | `{n:ablative}` | "05-аас"
+}
+
+test "a well-formed template is never refused" (parts: List<Part>) {
+  expect fill(parts.map(part => part.source).join(""), [("n", "05")])
+    == parts.map(part => part.filled).join("")
+}
