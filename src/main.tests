@@ -1,5 +1,7 @@
 // These tests run the real main on a simulated machine, whose folder t has the sample tables.
 import server/scenarios { CommandResult, run_command, start_command, write_file }
+import ./drawn { DrawnAmount }
+import ./model { Form, Gaps }
 import ./samples
 
 fn with_tool(scene: fn()) {
@@ -169,5 +171,19 @@ test "compare refuses a bad template or amount, and says where it is" with scena
       == refused("templates.csv: line 2: a brace has no partner. To print one, double it")
     expect run_compare(["a,x"], "5\n\n1,5\n")
       == refused(`amounts.txt: line 3: "1,5" isn't an amount, such as 1500 or -1,500.25`)
+  })
+}
+
+type Amounts = List<DrawnAmount> where it.size <= 20
+
+test "compare agrees with a plain model" (drawn: List<Form>, listed: Amounts, gaps: Gaps)
+    with scenarios {
+  forms = Set.of(drawn).keys()
+  supplied = model.sample_without(gaps)
+  rows = forms.map(form => form.row())
+  with_tool(() => {
+    for (name, text) in supplied.files() { write_file("t/{name}", text) }
+    expect run_compare(rows.map(row => row[..]), listed.map(amount => amount.written()).join("\n"))
+      == model.expected_result(forms, listed, supplied)
   })
 }
