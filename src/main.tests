@@ -26,6 +26,8 @@ test "fill prints the message" with scenarios {
     expect run_command(`fill t '{who}: {n:ablative} их' n=20,000 who=a=b`)
       == CommandResult { stdout: "a=b: 20,000-аас их\n" }
     expect run_command(`fill t -- '-{n:dative}' n=10`) == CommandResult { stdout: "-10-т\n" }
+    expect run_command("fill t text unused=1") == CommandResult { stdout: "text\n" }
+    expect run_command("fill").exit_code == 2
     expect run_command("--help").stdout.contains("usage")
   })
 }
@@ -153,6 +155,7 @@ test "compare reports what it couldn't compare, and exits with 1" with scenarios
 test "a message with several lines takes one line of the report" with scenarios {
   with_tool(() => {
     expect run_compare(["a,\"x\n\{n:ablative}\""], "20").stdout.ends_with("new: x\\n20-оос\n")
+    expect run_compare(["a,\"x\r\t\{n:ablative}\""], "20").stdout.ends_with("new: x\\r\\t20-оос\n")
   })
 }
 
@@ -167,6 +170,7 @@ test "compare refuses a bad template or amount, and says where it is" with scena
   with_tool(() => {
     expect run_compare(["a,x", "a,y"], "5")
       == refused("templates.csv: line 3: an earlier template has this name")
+    expect run_compare([" ,x"], "5") == refused("templates.csv: line 2: name can't be blank")
     expect run_compare([`a,{n`], "5")
       == refused("templates.csv: line 2: a brace has no partner. To print one, double it")
     expect run_compare(["a,x"], "5\n\n1,5\n")

@@ -1,3 +1,4 @@
+import ./grammar { Missing }
 import ./samples { endings_csv, exceptions_csv, grammar_of, words_csv }
 
 fn Grammar.ending_for(self, written: Str, case: Text) -> Text {
@@ -27,6 +28,24 @@ test "an exception is for a word or a number" {
   expect grammar.ending_for("2000", "genitive") == "ий"
 }
 
+test "an exception for a number ignores how it's written, but not how it's spoken" {
+  grammar = grammar_of(exceptions: "for,case,ending\n1,dative,х\n1.5,dative,х\n")
+  expect grammar.ending_for(each("+1", "001", "1.00", "01.5"), "dative") == "х"
+  expect grammar.ending_for(each("-1", "11", "0.1", "1.50", "1.05", "15"), "dative") == "д"
+}
+
+test "a number's exception doesn't stand in for its missing word" {
+  grammar = grammar_of(exceptions: "for,case,ending\n1000000000000000,dative,т\n")
+  expect grammar.ending_for("1000000000000000", "dative") fails Missing.word(_)
+}
+
+test "a class or a case that's spelled another way is missing" {
+  grammar =
+    grammar_of(words: "number,word,class\n5,тав,A\n3,гурав,a\n", exceptions: "for,case,ending\n")
+  expect grammar.ending_for("5", "dative") fails Missing.ending("A", "dative")
+  expect grammar.ending_for("3", "Dative") fails Missing.ending("a", "Dative")
+}
+
 test "a spreadsheet's mark, line ends, empty rows and extra columns are accepted" {
   exceptions = "\u{feff}note,for,case,ending\r\n,,,\r\nas spoken,зуу,genitive,ны\r\n"
   expect grammar_of(exceptions: exceptions).ending_for("500", "genitive") == "ны"
@@ -36,6 +55,15 @@ test "a word's number has to be one that a single word names" {
   number = each("25", "200", "10000", "-1", "0.5")
   expect verdict(words: "number,word,class\n{number},үг,a\n")
     .starts_with("words.csv: line 2: {number} has no word of its own")
+}
+
+test "a row of words that can't be used is refused, and not skipped" {
+  expect verdict(words: "number,word,class\nнэг,нэг,e\n")
+    == `words.csv: line 2: "нэг" isn't an amount, such as 1500 or -1,500.25`
+  expect verdict(words: "number,word,class\n1,нэг,e\n01,ганц,a\n")
+    == "words.csv: line 3: an earlier row already has this entry"
+  expect verdict(words: "number,word,class\n1,нэг,e\n2,нэг,a\n")
+    == "words.csv: line 3: an earlier row gives this word another class"
 }
 
 test "a word is just one word" {
@@ -62,4 +90,18 @@ test "a file with no header isn't taken for an empty table" {
 
 test "a row with too few cells is refused" {
   expect verdict(words: "number,word,class\n1,нэг\n").starts_with("words.csv: line 2")
+}
+
+test "a comma that isn't quoted doesn't shift a row's cells" {
+  expect verdict(words: "number,word,class\n1,000,мянга,a\n")
+    == "words.csv: line 2: a row has a different number of cells than the header"
+}
+
+test "a blank cell is refused" {
+  expect verdict(words: "number,word,class\n{each(",нэг,e", "1,,e", "1,нэг,")}\n")
+    .starts_with("words.csv: line 2")
+  expect verdict(endings: "class,case,ending\n{each(",dative,д", "a,,д")}\n")
+    .starts_with("endings.csv: line 2")
+  expect verdict(exceptions: "for,case,ending\n{each(",dative,д", "зуу,,д")}\n")
+    .starts_with("exceptions.csv: line 2")
 }
