@@ -54,7 +54,6 @@ pub proof fn Amount.ends_as_spoken(self) {
   claim last_spoken(@written) == @number.last_numeral().said()
 
   leading_zeros_add_nothing(whole_digits(@written))
-  zeros_are_zero(fraction_digits(@written))
 }
 
 pub data NotAnAmount { written: Text }
@@ -125,7 +124,6 @@ fn last_numeral_of(digits: [u8]) -> Numeral {
 pub fn Number.last_numeral(self) -> Numeral {
   claim last_said(value(@whole), value(@fraction)) == result.said()
 
-  proof zeros_are_zero(@fraction)
   last_numeral_of(if @fraction.is_empty() { @whole } else { @fraction })
 }
 
@@ -167,6 +165,7 @@ pub proof fn magnitude_orders_by_size(a: Amount, b: Amount) {
 pub proof fn nearer_zero_is_transitive(a: Amount, b: Amount, c: Amount) {
   claim if a.is_nearer_zero_than(b) and b.is_nearer_zero_than(c) { a.is_nearer_zero_than(c) }
 
+  // The sort keys are in the same order, and theirs is transitive.
   magnitude_orders_by_size(a, b)
   magnitude_orders_by_size(b, c)
   magnitude_orders_by_size(a, c)

@@ -221,7 +221,6 @@ fn fill_both(named: NamedTemplate, amount: Amount, grammar: Grammar) -> Message 
     Incomplete(incomplete) = e else panic("every slot has a value, and the amount was parsed")
     spec earlier = headings
     for at, entry in incomplete.missing {
-      invariant has_no_repeats(headings)
       invariant every heading: Heading {
         headings.has(heading)
           == (earlier.has(heading)

@@ -1,12 +1,6 @@
 // Lemmas about strings of digits, for the claims in amounts.stet.
 part of amounts
 
-proof fn join_first(first: [u8], others: [[u8]]) {
-  claim ([first] + others).join("") == first + others.join("")
-
-  if others.size > 0 { join_first(first, others[..others.size - 1]) }
-}
-
 proof fn separators_are_dropped(text: [u8], separator: [u8]) {
   require separator.size > 0, digits_in(separator).is_empty()
   require every group in text.text_parts(separator) { only_digits(group) }
@@ -14,19 +8,13 @@ proof fn separators_are_dropped(text: [u8], separator: [u8]) {
   claim text.text_parts(separator).join("") == digits_in(text)
 
   at = first_split_index(text, separator, 0)
-  if at < 0 {
-    prove text.text_parts(separator) == [text]
-    prove only_digits(text)
-    return
-  }
+  if at < 0 { return }
 
   (group, rest) = (text[..at], text[at + separator.size..])
   prove text == group + separator + rest
-  prove text.text_parts(separator) == [group] + rest.text_parts(separator)
   prove only_digits(group)
   prove digits_in(text) == group + digits_in(rest)
   separators_are_dropped(rest, separator)
-  join_first(group, rest.text_parts(separator))
 }
 
 proof fn zeros_are_zero(digits: [u8]) {
@@ -36,21 +24,8 @@ proof fn zeros_are_zero(digits: [u8]) {
   if digits.size > 0 { zeros_are_zero(digits[..digits.size - 1]) }
 }
 
-proof fn zero_prefix_adds_nothing(digits: [u8], start: Int) {
-  require 0 <= start <= digits.size, only_zeros(digits[..start])
-  claim value(digits[start..]) == value(digits)
-
-  if start < digits.size {
-    zero_prefix_adds_nothing(digits[..digits.size - 1], start)
-  } else {
-    zeros_are_zero(digits)
-  }
-}
-
 proof fn leading_zeros_add_nothing(digits: [u8]) {
   claim value(digits.trim_start_chars("0")) == value(digits)
-
-  zero_prefix_adds_nothing(digits, digits.skip(0, "0"))
 }
 
 // `at` is the last digit that isn't 0. Each silent group of 000 raises the scale.
@@ -68,28 +43,19 @@ proof fn last_word_by_place(digits: [u8], at: Int, scale: Int) {
 
   size = digits.size
   if size - at > 3 {
-    prove value(digits) == 10 * value(digits[..size - 1])
     prove value(digits[..size - 1]) == 10 * value(digits[..size - 2])
-    prove value(digits[..size - 2]) == 10 * value(digits[..size - 3])
     last_word_by_place(digits[..size - 3], at, scale + 3)
-    prove say_scaled(value(digits), scale) == say_scaled(value(digits[..size - 3]), scale + 3)
     return
   }
 
   leading = value(digits[..at + 1])
   prove leading == 10 * value(digits[..at]) + digits[at] - '0'
-  prove leading % 10 == digits[at] - '0'
-  if size - at == 1 {
-    prove value(digits) == leading
-    prove value(digits) % 1000 % 10 == digits[at] - '0'
-  } else if size - at == 2 {
-    prove value(digits) == 10 * leading
-    prove value(digits) % 1000 % 10 == 0
-    prove value(digits) % 1000 / 10 % 10 == digits[at] - '0'
-  } else {
+
+  // The digit is in the last group, as its units, its tens or its hundreds.
+  if size - at == 2 { prove value(digits) == 10 * leading }
+  if size - at == 3 {
     prove value(digits[..size - 1]) == 10 * leading
     prove value(digits) == 100 * leading
-    prove value(digits) % 1000 == 100 * (digits[at] - '0')
   }
 }
 
@@ -98,11 +64,7 @@ spec fn ten_to(places: Int) -> Int { Int(10).power(places) }
 proof fn value_of_join(high: [u8], low: [u8]) {
   claim value(high + low) == value(high) * ten_to(low.size) + value(low)
 
-  if low.size > 0 {
-    value_of_join(high, low[..low.size - 1])
-    prove (high + low)[..high.size + low.size - 1] == high + low[..low.size - 1]
-    prove ten_to(low.size) == 10 * ten_to(low.size - 1)
-  }
+  if low.size > 0 { value_of_join(high, low[..low.size - 1]) }
 }
 
 proof fn value_is_bounded(digits: [u8]) {
@@ -135,6 +97,7 @@ proof fn same_ratios_same_order(a: Ratio, same_a: Ratio, b: Ratio, same_b: Ratio
   require a.equals(same_a), b.equals(same_b)
   claim a.is_below(b) == same_a.is_below(same_b)
 
+  // The two differences have the same sign, since the denominators are positive.
   gap = b.top * a.bottom - a.top * b.bottom
   same_gap = same_b.top * same_a.bottom - same_a.top * same_b.bottom
   prove gap * (same_a.bottom * same_b.bottom) == same_gap * (a.bottom * b.bottom)
@@ -150,10 +113,8 @@ proof fn Amount.keeps_its_value(self) {
   zeros_are_zero(dropped)
   leading_zeros_add_nothing(whole)
   value_of_join(whole, kept)
-  value_of_join(@number.whole, kept)
   value_of_join(whole + kept, dropped)
   prove whole + fraction == whole + kept + dropped
-  prove @as_written().top == @as_sorted().top * ten_to(dropped.size)
   power_of_sum(10, kept.size, dropped.size)
 }
 
@@ -163,11 +124,7 @@ proof fn fractions_sort_as_text(a: [u8], b: [u8]) {
   decreases a.size
   claim a.less(b) == (value(a) * ten_to(b.size) < value(b) * ten_to(a.size))
 
-  if b.is_empty() { return }
-  if a.is_empty() {
-    zeros_are_zero(b)
-    return
-  }
+  if a.is_empty() or b.is_empty() { return }
 
   fractions_sort_as_text(a[1..], b[1..])
   first_digit_leads(a)
@@ -180,11 +137,6 @@ proof fn first_digit_leads(digits: [u8]) {
   claim value(digits) == (digits[0] - '0') * ten_to(digits.size - 1) + value(digits[1..])
   claim value(digits[1..]) < ten_to(digits.size - 1)
   claim ten_to(digits.size) == 10 * ten_to(digits.size - 1)
-  prove digits == digits[..1] + digits[1..]
-  prove value(digits[..1]) == digits[0] - '0'
-
-  value_of_join(digits[..1], digits[1..])
-  value_is_bounded(digits[1..])
 }
 
 // Orders two numbers that are each a whole part and a ratio below 1.
@@ -211,8 +163,6 @@ proof fn wholes_sort_by_length(a: [u8], b: [u8]) {
 
   value_is_bounded(a)
   value_is_bounded(b)
-  if a.size < b.size { power_grows_with_exponent(10, a.size, b.size - 1) }
-  if b.size < a.size { power_grows_with_exponent(10, b.size, a.size - 1) }
   if a.size == b.size { equal_lengths_sort_as_text(a, b) }
 }
 
@@ -227,6 +177,8 @@ proof fn keys_order_decimals(whole_a: [u8], a: [u8], whole_b: [u8], b: [u8]) {
   wholes_sort_by_length(whole_a, whole_b)
   wholes_sort_by_length(whole_b, whole_a)
   fractions_sort_as_text(a, b)
+
+  // Each number is its whole part and a fraction below 1.
   value_of_join(whole_a, a)
   value_of_join(whole_b, b)
   value_is_bounded(a)

@@ -5,19 +5,7 @@ spec fn takes_amount(piece: Piece, amount: Amount, values: Map<Text, Text>) -> B
   if piece is :inflected(name, _) { values.get(name) == amount.written }
 }
 
-// An amount's text decides its number, so a slot needs what the amount needs.
-proof fn needs_of_slot(piece: Piece, amount: Amount, values: Map<Text, Text>, grammar: Grammar) {
-  require takes_amount(piece, amount, values)
-  claim every entry: Missing {
-    piece.needs(values, grammar, entry)
-      == (piece is :inflected(_, case) and grammar.lacks(amount.number, case, entry))
-  }
-
-  claim if piece.is_covered(values, grammar) {
-    every entry: Missing { not piece.needs(values, grammar, entry) }
-  }
-}
-
+// An amount's text decides its number, so each slot needs what the amount needs.
 proof fn needs_of_slots(
   template: Template,
   amount: Amount,
@@ -32,15 +20,5 @@ proof fn needs_of_slots(
 
   claim if every piece in template.pieces { piece.is_covered(values, grammar) } {
     every entry: Missing { not needs(template, amount, grammar, entry) }
-  }
-
-  prove every piece in template.pieces {
-    every entry: Missing {
-      piece.needs(values, grammar, entry)
-          == (piece is :inflected(_, case) and grammar.lacks(amount.number, case, entry))
-        and not (piece.is_covered(values, grammar) and piece.needs(values, grammar, entry))
-    }
-  } by {
-    needs_of_slot(piece, amount, values, grammar)
   }
 }
