@@ -28,12 +28,13 @@
   and the rest are still compared. `fill` prints no message if an entry is missing.
 - A number whose word is missing is reported even if an exception names that number.
 - An exception for a number ignores separators, leading zeros, a plus sign and a fraction of zeros.
-  But -1 isn't 1, and 1.50 isn't 1.5, since they're spoken differently.
+  But -1 isn't 1, -0 isn't 0, and 1.50 isn't 1.5, since they're spoken differently.
 - The tables are refused as a whole for a blank cell, a repeated entry, a word with two classes, an
   ending with a digit, a space or a leading hyphen, or an exception whose word or case is in no other
   table. All three files need a header, even with no rows. Empty rows and extra columns are ignored.
 - Words, classes, cases and slot names match only if they're spelled exactly alike.
-- 1,5 is refused, since it may have a decimal comma. In 1.500 the point is always a decimal point.
+- 1,5 is refused, since it may have a decimal comma. But a comma before three digits always
+  separates thousands, even in 0,500, and in 1.500 the point is always a decimal point.
 - A template with an unmatched brace is refused, though the old filler would print the brace. So are
   two templates with one name, and two values for one slot. A value that no slot uses is ignored.
 - The report shows a line break or a tab in a message as \n, \r or \t.

@@ -46,17 +46,33 @@ in sample/tables.**
   use another, replace that file, keep its `fill(template, values)`, and build again.
 
 ## What's proved, and what's tested
-Proved, for any tables:
-- Two numbers that are found to end in the same word get the same ending in a case, or both get none,
-  unless one of them is itself listed as an exception. Finding the last word is only tested, against
-  a model that says the whole number.
-- A number gets an ending exactly when the tables have its word and a row that applies. That ending
-  is the most specific row's, so none is guessed.
-- A filled message is the template's pieces in order, with each amount exactly as it was written,
-  followed by a hyphen and its ending. So no message is returned with an ending left out.
-- A group's count is the number of messages that were put in it, and its example is one of them, with
-  none smaller. Which group a message goes in, and the order of amounts by size, are only tested.
+Proved, for any tables and for amounts of any length:
+- **The ending follows the last spoken word.** The word that's looked up for an amount is the one that
+  saying it aloud ends in. Two amounts that end in the same word get the same ending in a case, or
+  both get none, unless one of them is itself listed as an exception. src/speech.stet defines how a
+  number is said. That it's how Mongolian says it is for a translator to confirm.
+- **No ending is guessed.** A number gets an ending exactly when the tables have its word and a row
+  that applies, and that ending is the most specific row's. Reading the CSV files into the tables is
+  only tested.
+- **Digits aren't altered.** What `fill` prints is the template's text in order, with each value
+  exactly as the command line gave it, and a hyphen and its ending after each amount that takes one.
+  In `compare`, each line that isn't blank gives one amount, which both fillers get as it was written,
+  less the spaces around it.
+- **Missing entries are named.** A template is filled exactly when each slot has its value and the
+  tables cover each amount. If only the tables fall short, the filler names each entry that it needs,
+  once, and no other. A missing word hides whether its class lacks an ending too. Printing those names
+  is only tested.
+- **`compare` counts every message.** Each amount goes in each template, and each message is in just
+  one of the three totals. A message is counted under a word exactly when the two versions fill it
+  differently and the tables give that word for its amount. One that can't be compared is counted
+  under each entry that it lacks, and under the old filler's error if there was one. This holds
+  whatever the old filler answers.
+- **Each example is the smallest.** It's one of its group's messages, and none of those is nearer to
+  zero, by exact arithmetic. Which of two equal amounts is shown is only tested.
 
-Also only tested: reading the tables, templates and amounts; that a message with all its entries is
-filled, and that each missing entry is named; the report, its totals and the exit codes; and all of
-the Python.
+The proofs of `compare` stop at the groups and the totals. The report's text and order are only
+tested, against a plain model on generated amounts and tables with gaps.
+
+Also only tested: which templates and formatted amounts are accepted; that each file goes to the
+right reader; what `compare` puts in a slot with no ending; the error messages and exit codes; and
+all of the Python.
