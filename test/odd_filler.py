@@ -1,0 +1,45 @@
+#!/usr/bin/env python3
+"""Runs a copy of the built program, $PROGRAM, with another filler in place of legacy/filler.py."""
+
+import os
+import shutil
+import subprocess
+from pathlib import Path
+
+TABLES = Path(__file__).parent.parent / "sample" / "tables"
+
+# This filler runs a template as Python, so that each row says what it does.
+FILLER = """
+import sys
+
+def throw(error):
+    raise error
+
+def fill(template, values):
+    return eval(template)
+"""
+
+shutil.copy(os.environ["PROGRAM"], "main")
+shutil.copytree(os.environ["PROGRAM"] + ".foreign", "main.foreign", symlinks=True)
+[built_in] = Path("main.foreign").glob("*/project/filler.py")
+shutil.rmtree(built_in.parent / "__pycache__", ignore_errors=True)
+built_in.unlink()
+built_in.write_text(FILLER)
+
+
+def check_not_compared(template):
+    """Checks that the filler's failure on this template costs just that one message."""
+    Path("templates.csv").write_text(f'name,template\nfirst,str(1)\nodd,"{template}"\nlast,str(2)\n')
+    Path("amounts.txt").write_text("20")
+    command = ["./main", "compare", TABLES, "templates.csv", "amounts.txt"]
+    run = subprocess.run(command, capture_output=True, encoding="utf-8")
+    assert run.stderr == "endings: 1 message couldn't be compared\n", (template, run.stderr)
+    assert run.returncode == 1, (template, run.returncode)
+
+    compared, failed = run.stdout.split("\nThe old filler failed:\n")
+    assert compared.startswith("3 messages: 2 changed, 0 unchanged, 1 not compared\n"), template
+    assert failed.endswith(f": 1 message (odd)\n    smallest: 20 in odd\n    new: {template}\n")
+
+
+check_not_compared("throw(ValueError())")
+check_not_compared("None")
