@@ -29,7 +29,8 @@ built_in.write_text(FILLER)
 
 def check_not_compared(template):
     """Checks that the filler's failure on this template costs just that one message."""
-    Path("templates.csv").write_text(f'name,template\nfirst,str(1)\nodd,"{template}"\nlast,str(2)\n')
+    rows = ["name,template", "first,str(1)", f'odd,"{template}"', "last,str(2)"]
+    Path("templates.csv").write_text("\n".join(rows))
     Path("amounts.txt").write_text("20")
     command = ["./main", "compare", TABLES, "templates.csv", "amounts.txt"]
     run = subprocess.run(command, capture_output=True, encoding="utf-8")
@@ -41,5 +42,10 @@ def check_not_compared(template):
     assert failed.endswith(f": 1 message (odd)\n    smallest: 20 in odd\n    new: {template}\n")
 
 
-check_not_compared("throw(ValueError())")
-check_not_compared("None")
+# A call can end with a value of any type, a str that isn't valid Unicode, or any exception.
+values = ["None", "True", "20", "0.5", "b'x'", "bytearray(1)", "['x']", "dict()", "str", "object()"]
+broken_texts = ["chr(0xD800)", "'x' + chr(0xDCFF)"]
+errors = "BaseException GeneratorExit KeyboardInterrupt ValueError StopIteration MemoryError"
+raises = [f"throw({error}())" for error in errors.split()]
+for template in values + broken_texts + raises + ["sys.exit(0)", "sys.exit('bad amount')"]:
+    check_not_compared(template)
