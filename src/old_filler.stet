@@ -2,6 +2,6 @@
 import glue
 
 pub port OldFiller {
-  // Fails with any exception that the filler raises.
+  // Fails with any exception that the filler raises, or if it returns anything but text.
   fill(template: Str, values: Map<Text, Text>) readonly -> Text fails glue.LibraryError
 }
