@@ -74,6 +74,14 @@ test "fill refuses a bad template or value" with scenarios {
   })
 }
 
+test "fill refuses a name that isn't UTF-8, and doesn't print another in its place" with scenarios {
+  name = system.decode_file_name([0xc1, 0xe0, 0xf2])  // Бат, in Windows-1251
+  with_tool(() => {
+    expect run_command("fill t '\{who}' who={name}")
+      == refused("VALUE must be UTF-8 text (see --help)")
+  })
+}
+
 test "tables that are absent or wrong are refused" with scenarios {
   with_tool(() => {
     write_file("t/endings.csv", "class,case,ending\na,dative,д\na,dative,т\n")
