@@ -114,6 +114,12 @@ fn fill(options: Fill) {
       and text == message + "\n"
   }
 
+  // Those texts are the command line's own bytes, with no escape standing in for any.
+  claim before print(_) {
+    system.raw_name_bytes(options.template) == options.template.bytes
+      and every argument in options.values { system.raw_name_bytes(argument) == argument.bytes }
+  }
+
   template = Template.parse(options.template) catch e { fail bad_input("{e}") }
   values = parse_values(options.values)
   grammar = read_grammar(options.tables.path())

@@ -1,4 +1,5 @@
 // These tests run the real main on a simulated machine, whose folder t has the sample tables.
+import shlex
 import server/scenarios { CommandResult, run_command, start_command, write_file }
 import ./drawn { DrawnAmount }
 import ./model { Form, Gaps }
@@ -79,6 +80,30 @@ test "fill refuses a name that isn't UTF-8, and doesn't print another in its pla
   with_tool(() => {
     expect run_command("fill t '\{who}' who={name}")
       == refused("VALUE must be UTF-8 text (see --help)")
+  })
+}
+
+// Whole characters are drawn too, since few runs of random bytes are UTF-8.
+type Typed = byte(u8) | letter | mongolian | sign
+
+test "fill prints the bytes that it was given, or refuses them if they aren't UTF-8" (
+  typed: List<Typed>,
+  is_in_template: Bool,
+) with scenarios {
+  given = typed.flat_map(part => match part {
+    // NUL can't be typed, and a brace is syntax.
+    :byte(byte) => if byte is 0 | '{' | '}' { [] } else { [byte] }
+    :letter => copy "ө".bytes
+    :mongolian => copy "ᠮ".bytes
+    :sign => copy "💳".bytes
+  })
+
+  argument = system.decode_file_name(given)
+  (template, value) = if is_in_template { (argument, "") } else { ("\{a}", argument) }
+  with_tool(() => {
+    run = run_command(shlex.join(["fill", "t", "--", template, "a={value}"]))
+    expect (run.exit_code, run.stdout)
+      == if given.utf8() is some(text) { (0, "{text}\n") } else { (2, "") }
   })
 }
 
