@@ -22,10 +22,13 @@ type Command =
   | fill(Fill)        // fill one template
   | compare(Compare)  // list what changes from the old filler
 
+// std/cli escapes bytes that aren't UTF-8, and a message mustn't show those escapes.
+type Argument = Text where system.raw_name_bytes(it) == it.bytes, "must be UTF-8 text"
+
 data Fill {
   tables: cli.File,
-  template: Text,      // such as "{amount:ablative} их"
-  values: List<Text>,  // such as amount=20,000
+  template: Argument,      // such as "{amount:ablative} их"
+  values: List<Argument>,  // such as amount=20,000
 }
 
 data Compare {
@@ -112,12 +115,6 @@ fn fill(options: Fill) {
       and parse_values(options.values) returns values
       and template.fill(values, grammar) returns message
       and text == message + "\n"
-  }
-
-  // Those texts are the command line's own bytes, with no escape standing in for any.
-  claim before print(_) {
-    system.raw_name_bytes(options.template) == options.template.bytes
-      and every argument in options.values { system.raw_name_bytes(argument) == argument.bytes }
   }
 
   template = Template.parse(options.template) catch e { fail bad_input("{e}") }

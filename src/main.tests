@@ -79,7 +79,7 @@ test "fill refuses a name that isn't UTF-8, and doesn't print another in its pla
   name = system.decode_file_name([0xc1, 0xe0, 0xf2])  // Бат, in Windows-1251
   with_tool(() => {
     expect run_command("fill t '\{who}' who={name}")
-      == refused("VALUE must be UTF-8 text (see --help)")
+      == refused("VALUE: must be UTF-8 text (see --help)")
   })
 }
 
@@ -102,8 +102,11 @@ test "fill prints the bytes that it was given, or refuses them if they aren't UT
   (template, value) = if is_in_template { (argument, "") } else { ("\{a}", argument) }
   with_tool(() => {
     run = run_command(shlex.join(["fill", "t", "--", template, "a={value}"]))
-    expect (run.exit_code, run.stdout)
-      == if given.utf8() is some(text) { (0, "{text}\n") } else { (2, "") }
+    expect (run.exit_code, run.stdout) == match given.utf8() {
+      some(text) if not text.chars.any(char => char is '\u{10fe80}'..='\u{10feff}') =>
+        (0, "{text}\n")
+      else => (2, "")  // That range is std/cli's escapes.
+    }
   })
 }
 
