@@ -77,6 +77,18 @@ test "an ending that is blank, or could be taken for part of the amount, is refu
   expect verdict(exceptions: "for,case,ending\nзуу,ablative,{ending}\n").contains("line 2")
 }
 
+test "a mark that stands for a missing ending isn't taken for one" {
+  ending = each("?", "—", "#N/A", "\u{fe0f}")
+  expect verdict(endings: "class,case,ending\na,ablative,{ending}\n")
+    .starts_with("endings.csv: line 2: ending must be")
+}
+
+test "an ending is refused with a word processor's dash before it, or a footnote's figure after it" {
+  ending = each("–аас", "\u{2011}аас", "аас²")
+  expect verdict(exceptions: "for,case,ending\nтав,ablative,{ending}\n")
+    .starts_with("exceptions.csv: line 2: ending must be")
+}
+
 test "a refused row is named by its file and line" {
   expect verdict(exceptions: "for,case,ending\n1000,dative,т\n01000.0,dative,д\n")
     == "exceptions.csv: line 3: an earlier row already has this entry"
