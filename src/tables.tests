@@ -117,3 +117,60 @@ test "a blank cell is refused" {
   expect verdict(exceptions: "for,case,ending\n{each(",dative,д", "зуу,,д")}\n")
     .starts_with("exceptions.csv: line 2")
 }
+
+// Every character that has one of these Unicode properties.
+fn chars_with(properties: [Str]) -> List<Char> {
+  var found = List<Char>()
+  for property in properties {
+    ranges = unicode.property_ranges(property) else panic("Unicode has this property")
+    for range in ranges.chunks(2) {
+      for code in range[0]..=range[1] {
+        if Char.of(u32(code)) is some(char) { found.push(char) }
+      }
+    }
+  }
+
+  found
+}
+
+// The ending that 5 gets from tables with just these two cells, or none if they're refused.
+fn ending_from(word: Str, ending: Str) -> Text? {
+  (quoted_word, quoted_ending) = (word.replace(`"`, `""`), ending.replace(`"`, `""`))
+  grammar = grammar_of(
+    "number,word,class\n5,\"{quoted_word}\",a\n",
+    "class,case,ending\na,dative,\"{quoted_ending}\"\n",
+    "for,case,ending\n",
+  ) catch _ {
+    return none
+  }
+
+  grammar.ending_for("5", "dative")
+}
+
+test "no sign, and nothing invisible, ever follows an amount's hyphen" {
+  for char in chars_with([
+    "Dash", "Punctuation", "Symbol", "Mark", "White_Space", "Default_Ignorable_Code_Point",
+  ]) {
+    expect ending_from("тав", "{char}") is none and ending_from("тав", "{char}д") is none
+  }
+}
+
+test "no figure of any kind ever follows an amount" {
+  for char in chars_with(["Number"]) {
+    expect ending_from("тав", "{char}") is none and ending_from("тав", "д{char}") is none
+  }
+}
+
+test "a word that can't be seen is as blank as an empty one" {
+  for char in chars_with(["White_Space", "Default_Ignorable_Code_Point"]) {
+    expect ending_from("{char}", "д") is none
+  }
+}
+
+test "any letter of Mongolian's three scripts can begin a word or an ending, and take a mark" {
+  for char in chars_with(["Cyrillic", "Latin", "Mongolian"]).filter(c => unicode.is_letter(c)) {
+    for text in ["{char}", "{char}\u{306}", "{char}\u{180b}"] {
+      expect ending_from(text, text) == text
+    }
+  }
+}
