@@ -6,16 +6,28 @@ import ./grammar { Grammar, Refusal, Subject, Word }
 import ./sheets { InvalidRow, Sheet }
 
 fn is_one_word(text: Str) -> Bool {
-  not text.is_empty() and text.chars.all(char => unicode.is_printable(char) and not char.is_space())
+  text.chars.any(char => not unicode.is_default_ignorable(char))
+    and text.chars.all(char => unicode.is_printable(char) and not char.is_space())
 }
 
-// A digit here would read as part of the amount, and the hyphen is added when a message is filled.
+fn is_figure(char: Char) -> Bool {
+  unicode.category(char) is :decimal_number | :letter_number | :other_number
+}
+
+// An ending begins with a letter: its hyphen is added when a message is filled, and a cell such as
+// "?" stands for a missing entry. A figure would read as part of the amount.
 fn is_ending(text: Str) -> Bool {
-  is_one_word(text) and not text.starts_with("-") and not text.chars.any(c => unicode.is_digit(c))
+  first = text.chars.first() else return false
+  unicode.is_letter(first)
+    and not unicode.is_default_ignorable(first)
+    and is_one_word(text)
+    and not text.chars.any(is_figure)
 }
 
 type Name = Text where is_one_word(it), "must be one word"
-type Ending = Text where is_ending(it), "must be an ending, with no digit, space or leading hyphen"
+
+type Ending = Text
+  where is_ending(it), "must be one word that begins with a letter and has no digit"
 
 data WordRow { number: Text, word: Name, class: Name }
 data EndingRow { class: Name, case: Name, ending: Ending }
