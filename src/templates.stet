@@ -6,9 +6,9 @@ import ./grammar { Grammar, Missing }
 pub type Piece = text(Text) | value(name: Text) | inflected(name: Text, case: Text)
 
 pub type Template { pub readonly source: Text, pub readonly pieces: List<Piece> }
-  // The pieces are the whole of the source, in order, and no slot is left in them as plain text.
+  // The pieces are the whole of the source, in order, and can be cut from it in just one way.
   claim @pieces.flat_map(piece => piece.source()) == @source.bytes
-  claim every piece in @pieces { piece.hides_no_slot() }
+  claim every piece in @pieces { piece.hides_no_syntax() }
 
 pub type InvalidTemplate = unmatched_brace | invalid_slot(Text)
 
@@ -24,7 +24,9 @@ InvalidTemplate is Shown {
 const braces = ascii_set("\{}")
 
 fn is_name(text: Str) -> Bool {
-  not text.is_empty() and not text.chars.any(char => char is '{' | ':' | '=' or char.is_space())
+  not text.is_empty()
+    and not text.bytes.any(byte => byte is '{' | '}' | ':' | '=')
+    and not text.chars.any(char => char.is_space())
 }
 
 // How a piece is written in a template.
@@ -36,14 +38,23 @@ spec fn Piece.source(self) -> [u8] {
   }
 }
 
-spec fn Piece.hides_no_slot(self) -> Bool {
-  if self is :text(text) {
-    text.size == 1 or every byte in text.bytes { byte is not '{' | '}' }
+spec fn has_no_syntax(name: Str) -> Bool {
+  every byte in name.bytes { byte is not '{' | '}' | ':' }
+}
+
+// No slot is left in plain text, and no name takes in a case or another slot.
+spec fn Piece.hides_no_syntax(self) -> Bool {
+  match self {
+    :text(text) => text.size == 1 or every byte in text.bytes { byte is not '{' | '}' }
+    :value(name) => has_no_syntax(name)
+    :inflected(name, case) => has_no_syntax(name) and has_no_syntax(case)
   }
 }
 
 fn parse_slot(slot: Str) -> Piece {
-  claim if succeeds { result.source() == ['{'] + slot.bytes + ['}'] }
+  claim if succeeds {
+    result.source() == ['{'] + slot.bytes + ['}'] and result.hides_no_syntax()
+  }
 
   match slot.cut(':') {
     (name, none) if is_name(name) => :value(name)
@@ -58,7 +69,7 @@ pub fn Template.parse(source: Str) -> Template {
   var pieces = List<Piece>(), rest: Str = source
   while not rest.is_empty() {
     invariant pieces.flat_map(piece => piece.source()) + rest.bytes == source.bytes
-    invariant every piece in pieces { piece.hides_no_slot() }
+    invariant every piece in pieces { piece.hides_no_syntax() }
 
     text_size = rest.find_in(braces) else rest.size
     if text_size > 0 {
