@@ -55,6 +55,7 @@ const exit_output_lost: u8 = 3
 data Stop { exit_code: u8, reasons: List<Text> }
 
 claim never uses Stdout except [print, cli.read, cli.report]
+claim never uses print except [fill, compare]
 
 fn bad_input(reason: Text) -> Stop { Stop { exit_code: exit_bad_input, reasons: [reason] } }
 
@@ -63,6 +64,13 @@ fn read_text(path: Path) -> Text {
 }
 
 fn read_sheet(file: cli.File) -> Sheet { Sheet { name: file.text(), text: read_text(file.path()) } }
+
+// Whether a sheet has the text that was read from this file.
+spec fn is_read_from(sheet: Sheet, file: cli.File) -> Bool {
+  any io.read_text(path) returned text {
+    path.display() == file.path().display() and text == sheet.text
+  }
+}
 
 fn read_table(folder: Path, name: Text) -> Sheet {
   Sheet { name, text: read_text("{folder}/{name}") }
@@ -137,6 +145,8 @@ fn fill(options: Fill) {
 fn compare(options: Compare) {
   // All that's printed is the report on the templates, amounts and tables that were read.
   claim print.calls.size <= 1 and if succeeds { print returned _ }
+  claim before inputs.read_templates(sheet) { is_read_from(sheet, options.templates) }
+  claim before inputs.read_amounts(sheet) { is_read_from(sheet, options.amounts) }
   claim before comparison.compare(compared_templates, compared_amounts, used) {
     (last inputs.read_templates returned found and found == compared_templates)
       and (last inputs.read_amounts returned listed and listed == compared_amounts)
@@ -174,6 +184,16 @@ fn run(command: Command) {
 }
 
 fn main() -> u8 {
+  // At most one command is run, and it gets just what the command line gave.
+  claim fill.calls.size + compare.calls.size <= 1
+  claim before fill(given) {
+    last cli.read<Options> returned options and identical(options.command, :fill(given))
+  }
+
+  claim before compare(given) {
+    last cli.read<Options> returned options and identical(options.command, :compare(given))
+  }
+
   options = cli.read<Options>("endings") catch e { return cli.report(e) }
   run(options.command) catch stop {
     for reason in stop.reasons { Log.line("endings: {system.unquoted_line(reason)}") }
