@@ -26,11 +26,12 @@ Fill each template with each amount, through both versions:
       ...
 
 The exit code is 0 on success, whether or not messages change. It's 1 if a table entry is missing or
-the old filler fails on a message, 2 for bad input, and 3 if output was lost.
+the old filler fails on a message, 2 for bad input, and 3 if the message or the report
+couldn't be written.
 
 ## What it reads
-All files are UTF-8. The tables are three CSV files in one folder. **No translator has checked those
-in sample/tables.**
+All files, and `fill`'s template and values, are UTF-8. The tables are three CSV files in one folder.
+**No translator has checked those in sample/tables.**
 
 | File | Columns | Rows |
 |-|-|-|
@@ -43,7 +44,9 @@ in sample/tables.**
 - **Amounts** have any number of digits, and may have a sign, commas or spaces between thousands, and
   a fraction after a point. `compare` reads one from each line.
 - **The old filler** is legacy/filler.py, which is built into the program and runs in a sandbox. To
-  use another, replace that file, keep its `fill(template, values)`, and build again.
+  use another, replace that file, keep its `fill(template, values)`, and build again. It fails on a
+  message if it raises an exception or returns anything but text. If it ends its whole process, as
+  `os._exit` does, the command stops with 101 and no report.
 
 ## What's proved, and what's tested
 Proved, for any tables and for amounts of any length:
@@ -56,8 +59,8 @@ Proved, for any tables and for amounts of any length:
   only tested.
 - **Digits aren't altered.** What `fill` prints is the template's text in order, with each value
   exactly as the command line gave it, and a hyphen and its ending after each amount that takes one.
-  In `compare`, each line that isn't blank gives one amount, which both fillers get as it was written,
-  less the spaces around it.
+  In `compare`, each line of the amounts file that isn't blank gives one amount, which both fillers
+  get as it was written, less the spaces around it.
 - **Missing entries are named.** A template is filled exactly when each slot has its value and the
   tables cover each amount. If only the tables fall short, the filler names each entry that it needs,
   once, and no other. A missing word hides whether its class lacks an ending too. Printing those names
@@ -66,13 +69,13 @@ Proved, for any tables and for amounts of any length:
   one of the three totals. A message is counted under a word exactly when the two versions fill it
   differently and the tables give that word for its amount. One that can't be compared is counted
   under each entry that it lacks, and under the old filler's error if there was one. This holds
-  whatever the old filler answers.
+  whatever text or error the old filler gives. Turning its other answers into errors is only tested.
 - **Each example is the smallest.** It's one of its group's messages, and none of those is nearer to
   zero, by exact arithmetic. Which of two equal amounts is shown is only tested.
 
 The proofs of `compare` stop at the groups and the totals. The report's text and order are only
 tested, against a plain model on generated amounts and tables with gaps.
 
-Also only tested: which templates and formatted amounts are accepted; that each file goes to the
-right reader; what `compare` puts in a slot with no ending; the error messages and exit codes; and
-all of the Python.
+Also only tested: which templates, formatted amounts and table cells are accepted; refusing an
+argument that isn't UTF-8; reading the rows of the templates file; what `compare` puts in a slot with
+no ending; the error messages and exit codes; and all of the Python.
