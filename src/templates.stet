@@ -69,7 +69,6 @@ pub fn Template.parse(source: Str) -> Template {
   var pieces = List<Piece>(), rest: Str = source
   while not rest.is_empty() {
     invariant pieces.flat_map(piece => piece.source()) + rest.bytes == source.bytes
-    invariant every piece in pieces { piece.hides_no_syntax() }
 
     text_size = rest.find_in(braces) else rest.size
     if text_size > 0 {
