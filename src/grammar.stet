@@ -8,12 +8,18 @@ pub type Subject = word(Text) | number(Number)
 
 pub type Grammar {
   pub readonly words: Map<Numeral, Word> = Map(),
+  pub readonly units: Map<Text, Word> = Map(),
   pub readonly endings: Map<(Text, Text), Text> = Map(),        // by vowel class and case
   pub readonly exceptions: Map<(Subject, Text), Text> = Map(),  // by subject and case
 }
-  // Two numerals may end in one word, as "billion" and "thousand billion" do, but it has one class.
+  // Numerals and units may share a word, as 1000 and k do, but it has one class.
   claim every _, a in @words {
     every _, b in @words { a.text != b.text or a.class == b.class }
+  }
+
+  claim every _, a in @units {
+    (every _, b in @words { a.text != b.text or a.class == b.class })
+      and every _, b in @units { a.text != b.text or a.class == b.class }
   }
 
 // Why an entry can't be added. An exception that could never apply is probably misspelled, and
@@ -21,15 +27,25 @@ pub type Grammar {
 pub table Refusal | message: Str {
   repeated        | "an earlier row already has this entry"
   second_class    | "an earlier row gives this word another class"
-  unknown_word    | "the exception is for a word that isn't among the number words"
+  unknown_word    | "the exception is for a word that isn't among the number words or the units' words"
   unknown_case    | "the exception is for a case that no class has an ending for"
 }
 
 // There are no built-in entries. Each of the methods below adds the one that it's given.
 pub fn Grammar.new() -> Grammar {
-  claim result.words.is_empty() and result.endings.is_empty() and result.exceptions.is_empty()
+  claim result.words.is_empty() and result.units.is_empty()
+  claim result.endings.is_empty() and result.exceptions.is_empty()
 
   Grammar {}
+}
+
+fn Grammar.has_word(self, text: Str) -> Bool {
+  @words.any((_, word) => word.text == text) or @units.any((_, word) => word.text == text)
+}
+
+fn Grammar.has_another_class_for(self, word: Word) -> Bool {
+  @words.any((_, other) => other.text == word.text and other.class != word.class)
+    or @units.any((_, other) => other.text == word.text and other.class != word.class)
 }
 
 pub fn Grammar.add_word(edit self, numeral: Numeral, word: Word) {
@@ -40,11 +56,20 @@ pub fn Grammar.add_word(edit self, numeral: Numeral, word: Word) {
   claim identical(self, Grammar { ..old self, words: @words })
 
   if @words.has(numeral) { fail Refusal.repeated }
-  if @words.any((_, other) => other.text == word.text and other.class != word.class) {
-    fail Refusal.second_class
+  if @has_another_class_for(word) { fail Refusal.second_class }
+  @words[numeral] = word
+}
+
+pub fn Grammar.add_unit(edit self, unit: Text, word: Word) {
+  claim if succeeds {
+    SpecMap.of(@units) == SpecMap.of(old @units).with_entry(unit, word)
   }
 
-  @words[numeral] = word
+  claim identical(self, Grammar { ..old self, units: @units })
+
+  if @units.has(unit) { fail Refusal.repeated }
+  if @has_another_class_for(word) { fail Refusal.second_class }
+  @units[unit] = word
 }
 
 pub fn Grammar.add_ending(edit self, class: Text, case: Text, ending: Text) {
@@ -58,7 +83,7 @@ pub fn Grammar.add_ending(edit self, class: Text, case: Text, ending: Text) {
   @endings[(class, case)] = ending
 }
 
-// Add the words and the endings first.
+// Add the words, the units and the endings first.
 pub fn Grammar.add_exception(edit self, subject: Subject, case: Text, ending: Text) {
   claim if succeeds {
     SpecMap.of(@exceptions) == SpecMap.of(old @exceptions).with_entry((subject, case), ending)
@@ -67,10 +92,7 @@ pub fn Grammar.add_exception(edit self, subject: Subject, case: Text, ending: Te
   claim identical(self, Grammar { ..old self, exceptions: @exceptions })
 
   if @exceptions.has((subject, case)) { fail Refusal.repeated }
-  if subject is :word(text) and not @words.any((_, word) => word.text == text) {
-    fail Refusal.unknown_word
-  }
-
+  if subject is :word(text) and not @has_word(text) { fail Refusal.unknown_word }
   if not @endings.any((key, _) => key.1 == case) { fail Refusal.unknown_case }
   @exceptions[(subject, case)] = ending
 }

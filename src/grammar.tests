@@ -57,6 +57,12 @@ test "two numerals may share a word, but only with one class" {
   grammar.add_word(million, Word { text: "мянга", class: "a" })
 }
 
+test "a numeral can't give a unit's word another class" {
+  var grammar = small_grammar()
+  grammar.add_unit("M", Word { text: "сая", class: "a" })
+  expect grammar.add_word(numeral("1000000"), Word { text: "сая", class: "o" }) fails :second_class
+}
+
 test "an exception with a misspelled word or case is refused" {
   var grammar = small_grammar()
   expect grammar.add_exception(:word("мянг"), "genitive", "ны") fails :unknown_word

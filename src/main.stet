@@ -15,7 +15,7 @@ import ./tables
 import ./templates { Incomplete, Template }
 
 // Chooses the Mongolian ending after a number by how the number is spoken. TABLES is the folder
-// that has the translator's words.csv, endings.csv and exceptions.csv.
+// that has the translator's words.csv, endings.csv and exceptions.csv, and any units.csv.
 data Options { command: Command }
 
 type Command =
@@ -76,11 +76,18 @@ fn read_table(folder: Path, name: Text) -> Sheet {
   Sheet { name, text: read_text("{folder}/{name}") }
 }
 
+// A link that leads nowhere exists, so it's reported and isn't taken for an absent table.
+fn read_optional_table(folder: Path, name: Text) -> Sheet? {
+  exists = io.exists("{folder}/{name}") catch e { fail bad_input("{e}") }
+  if exists { read_table(folder, name) } else { none }
+}
+
 fn read_grammar(folder: Path) -> Grammar {
   words = read_table(folder, "words.csv")
   endings = read_table(folder, "endings.csv")
   exceptions = read_table(folder, "exceptions.csv")
-  tables.read_grammar(words, endings, exceptions) catch e { fail bad_input("{e}") }
+  units = read_optional_table(folder, "units.csv")
+  tables.read_grammar(words, endings, exceptions, units) catch e { fail bad_input("{e}") }
 }
 
 fn print(text: Str) {

@@ -13,6 +13,7 @@ fn with_tool(scene: fn()) {
       ("t/words.csv", samples.words_csv),
       ("t/endings.csv", samples.endings_csv),
       ("t/exceptions.csv", samples.exceptions_csv),
+      ("t/units.csv", samples.units_csv),
     ],
     scene,
   )
@@ -116,6 +117,22 @@ test "tables that are absent or wrong are refused" with scenarios {
     expect run_command("fill t text")
       == refused("endings.csv: line 3: an earlier row already has this entry")
     expect run_command("fill x text") == refused(`"x/words.csv": no such file or folder`)
+  })
+}
+
+test "units.csv may be absent, but not unreadable" with scenarios {
+  files: [(Str, [u8])] = [
+    ("t/words.csv", samples.words_csv),
+    ("t/endings.csv", samples.endings_csv),
+    ("t/exceptions.csv", "for,case,ending\n"),
+  ]
+
+  scenarios.run(main, autostart: false, files: files, () => {
+    expect run_command(`fill t '{n:ablative}' n=20`) == CommandResult { stdout: "20-оос\n" }
+    write_file("t/units.csv", [0xc1, 0xe0, 0xf2])
+    expect run_command("fill t text") == refused(`"t/units.csv": it isn't UTF-8 text`)
+    write_file("t/units.csv", "")
+    expect run_command("fill t text") == refused("units.csv: the header has no column unit")
   })
 }
 

@@ -1,9 +1,10 @@
-// Builds a Grammar from the translator's three CSV files.
+// Builds a Grammar from the translator's CSV files.
 import csv
 import unicode
 import ./amounts { Amount, Numeral }
 import ./grammar { Grammar, Refusal, Subject, Word }
 import ./sheets { InvalidRow, Sheet }
+import ./units { is_unit }
 
 fn is_one_word(text: Str) -> Bool {
   text.chars.any(char => not unicode.is_default_ignorable(char))
@@ -29,11 +30,17 @@ type Name = Text where is_one_word(it), "must be one word"
 type Ending = Text
   where is_ending(it), "must be one word that begins with a letter and has no digit"
 
+// A few letters are invisible, and a cell of those is as blank as an empty one.
+type Unit = Text
+  where is_unit(it) and is_one_word(it), "must be made of letters, currency signs and %"
+
 data WordRow { number: Text, word: Name, class: Name }
+data UnitRow { unit: Unit, word: Name, class: Name }
 data EndingRow { class: Name, case: Name, ending: Ending }
 data ExceptionRow { subject: Text, case: Name, ending: Ending }
 
 WordRow is csv.Csv
+UnitRow is csv.Csv
 EndingRow is csv.Csv
 ExceptionRow is csv.Csv { subject as "for" }
 
@@ -50,12 +57,18 @@ fn parse_subject(text: Str) -> Subject {
   :number(amount.number)
 }
 
-pub fn read_grammar(words: Sheet, endings: Sheet, exceptions: Sheet) -> Grammar {
+pub fn read_grammar(words: Sheet, endings: Sheet, exceptions: Sheet, units: Sheet?) -> Grammar {
   var grammar = Grammar.new()
   words.each_row<WordRow>(row => {
     numeral = parse_numeral(row.number)
     grammar.add_word(numeral, Word { text: row.word, class: row.class }) catch e { refuse(e) }
   })
+
+  if units is some(sheet) {
+    sheet.each_row<UnitRow>(row => {
+      grammar.add_unit(row.unit, Word { text: row.word, class: row.class }) catch e { refuse(e) }
+    })
+  }
 
   endings.each_row<EndingRow>(row => {
     grammar.add_ending(row.class, row.case, row.ending) catch e { refuse(e) }

@@ -1,5 +1,5 @@
 import ./grammar { Missing }
-import ./samples { endings_csv, exceptions_csv, grammar_of, words_csv }
+import ./samples { endings_csv, exceptions_csv, grammar_of, units_csv, words_csv }
 
 fn Grammar.ending_for(self, written: Str, case: Text) -> Text {
   @ending(Amount.parse(written).number, case)
@@ -10,8 +10,9 @@ fn verdict(
   words: Str = words_csv,
   endings: Str = endings_csv,
   exceptions: Str = exceptions_csv,
+  units: Str = units_csv,
 ) -> Text {
-  _ = grammar_of(words, endings, exceptions) catch e { return "{e}" }
+  _ = grammar_of(words, endings, exceptions, units) catch e { return "{e}" }
   "accepted"
 }
 
@@ -118,6 +119,37 @@ test "a blank cell is refused" {
     .starts_with("exceptions.csv: line 2")
 }
 
+test "a unit is letters, currency signs and %, and is listed once" {
+  expect verdict(units: units_csv + "{each("USD", "US$", "төг", "元", "%%")},үг,a\n") == "accepted"
+  expect verdict(units: units_csv + "USD,доллар,a\nusd,доллар,a\n") == "accepted"
+  expect verdict(units: units_csv + "$,доллар,a\n")
+    == "units.csv: line 5: an earlier row already has this entry"
+}
+
+test "a cell that isn't a unit is refused" {
+  unit = each("", " ", "$ ", " $", "US $", "5", "5$", "м²", "төг.", "-$", "‰", "°C", "\u{3164}")
+  expect verdict(units: "unit,word,class\n{unit},үг,a\n").starts_with("units.csv: line 2: unit ")
+}
+
+test "a unit's word and class are checked as a number's are" {
+  expect verdict(units: "unit,word,class\n$,ам доллар,a\n")
+    == "units.csv: line 2: word must be one word"
+  expect verdict(units: "unit,word,class\n{each("$,,a", "$,доллар,", "$,доллар")}\n")
+    .starts_with("units.csv: line 2")
+}
+
+test "a word has one class across the tables" {
+  expect verdict(units: units_csv + "k,мянга,a\n") == "accepted"
+  expect verdict(units: units_csv + each("k,мянга,o\n", "USD,доллар,o\n"))
+    == "units.csv: line 5: an earlier row gives this word another class"
+}
+
+test "an exception may name a unit's word, but not the unit" {
+  expect verdict(exceptions: "for,case,ending\nдоллар,dative,т\n") == "accepted"
+  expect verdict(exceptions: "for,case,ending\n{each("$", "евро")},dative,т\n")
+    .starts_with("exceptions.csv: line 2: the exception is for a word that isn't among")
+}
+
 // Every character that has one of these Unicode properties.
 fn chars_with(properties: [Str]) -> List<Char> {
   var found = List<Char>()
@@ -140,6 +172,7 @@ fn ending_from(word: Str, ending: Str) -> Text? {
     "number,word,class\n5,\"{quoted_word}\",a\n",
     "class,case,ending\na,dative,\"{quoted_ending}\"\n",
     "for,case,ending\n",
+    "unit,word,class\n",
   ) catch _ {
     return none
   }

@@ -13,3 +13,9 @@ for,case,ending
 гуч,accusative,ийг
 тавь,genitive,ийн
 тавь,accusative,ийг
+төгрөг,dative,т
+доллар,dative,т
+хувь,genitive,ийн
+хувь,accusative,ийг
+хувь,ablative,иас
+хувь,instrumental,иар

@@ -1,0 +1,4 @@
+unit,word,class
+₮,төгрөг,ö
+$,доллар,a
+%,хувь,a
