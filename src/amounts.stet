@@ -3,6 +3,7 @@
 part proofs/amounts
 
 import ./speech { Said, last_said, say, say_scaled }
+import ./units { is_unit, is_unit_char }
 
 pub type Digit = Int where 0 <= it <= 9
 
@@ -23,12 +24,23 @@ pub type Number { is_negative: Bool, whole: Text, fraction: Text }
   // A fraction of only zeros isn't spoken, so it's left empty.
   claim only_digits(@fraction) and (@fraction.is_empty() or not only_zeros(@fraction))
 
-pub type Amount { pub readonly written: Text, pub readonly number: Number }
+pub type Amount {
+  pub readonly written: Text,
+  pub readonly number: Number,
+  pub readonly unit: Text?,
+}
   // The number is the one that's written, with no digit lost, added or moved across the point.
-  claim @number.is_negative == @written.starts_with("-")
-  claim @number.whole == whole_digits(@written).trim_start_chars("0")
-  claim @number.fraction
-    == if only_zeros(fraction_digits(@written)) { [] } else { fraction_digits(@written) }
+  claim @number.is_written_in(@written)
+
+  // The unit is every letter, currency sign and % that's written, so none of them is ignored.
+  claim (@unit else "").char_list() == @written.chars.filter(is_unit_char) and @unit != ""
+
+spec fn Number.is_written_in(self, written: [u8]) -> Bool {
+  @is_negative == written.has('-')
+    and @whole == whole_digits(written).trim_start_chars("0")
+    and @fraction
+      == if only_zeros(fraction_digits(written)) { [] } else { fraction_digits(written) }
+}
 
 spec fn only_digits(text: [u8]) -> Bool {
   every byte in text { '0' <= byte <= '9' }
@@ -40,16 +52,16 @@ spec fn only_zeros(text: [u8]) -> Bool {
 
 spec fn digits_in(text: [u8]) -> [u8] { text.filter(byte => '0' <= byte <= '9') }
 spec fn whole_digits(written: [u8]) -> [u8] { digits_in(written.cut('.').0) }
-spec fn fraction_digits(written: [u8]) -> [u8] { written.cut('.').1 else [] }
+spec fn fraction_digits(written: [u8]) -> [u8] { digits_in(written.cut('.').1 else []) }
 
 spec fn value(digits: [u8]) -> Int { value_of_digits(digits, 10) }
 
-// The word that saying this amount aloud ends in.
+// The word that saying this amount's number aloud ends in.
 pub spec fn last_spoken(written: [u8]) -> Said? {
   last_said(value(whole_digits(written)), value(fraction_digits(written)))
 }
 
-// The word that's looked up for an amount is the last one that's spoken.
+// The word that's looked up for a number is the last one that's spoken.
 pub proof fn Amount.ends_as_spoken(self) {
   claim last_spoken(@written) == @number.last_numeral().said()
 
@@ -66,12 +78,15 @@ fn is_digits(text: Str) -> Bool {
   not text.is_empty() and text.bytes.all(byte => byte.is_digit())
 }
 
+const spaces: List<Text> = [" ", "\u{a0}", "\u{202f}"]
+const separators: List<Text> = [","] + spaces
+
 // Groups must have three digits, so that a decimal comma, as in 1,5, isn't misread.
 fn ungrouped(text: Str) -> Text? {
   claim if result is some(digits) { digits == digits_in(text) }
 
   if is_digits(text) { return text }
-  for separator in [",", " ", "\u{a0}", "\u{202f}"] {
+  for separator in separators {
     groups = text.split_text(separator)
     if groups.all(group => is_digits(group))
         and groups[0].size <= 3
@@ -84,23 +99,66 @@ fn ungrouped(text: Str) -> Text? {
   none
 }
 
-pub fn Amount.parse(written: Str) -> Amount {
-  claim if succeeds { result.written == written }
-  claim if not written.is_empty() and only_digits(written) { succeeds }
+fn parse_number(written: Str) -> Number? {
+  claim if result is some(number) { number.is_written_in(written) }
 
   unsigned = written.strip_prefix("-") else written.trim_prefix("+")
   (before_point, after_point) = unsigned.cut('.')
-  whole = ungrouped(before_point) else fail NotAnAmount { written }
+  whole = try ungrouped(before_point)
   fraction = after_point else "0"
-  if not is_digits(fraction) { fail NotAnAmount { written } }
+  if not is_digits(fraction) { return none }
 
-  number = Number {
+  Number {
     is_negative: written.starts_with("-"),
     whole: whole.trim_start_chars("0"),
     fraction: if fraction.bytes.all(digit => digit == '0') { "" } else { fraction },
   }
+}
 
-  Amount { written, number }
+fn without_first_space(text: Str) -> Str {
+  for space in spaces {
+    if text.strip_prefix(space) is some(rest) { return rest }
+  }
+
+  text
+}
+
+fn without_last_space(text: Str) -> Str {
+  for space in spaces {
+    if text.strip_suffix(space) is some(rest) { return rest }
+  }
+
+  text
+}
+
+const signs = ascii_set("+-")
+const signs_and_digits = ascii_set("+-0123456789")
+
+// Returns what stands for the number and for the unit, and checks neither. A sign before the unit
+// goes to the number, so -$5 gives -5, and -$-5 gives --5.
+fn cut_unit(written: Str) -> (Text, Str?) {
+  last_digit = written.bytes.find_last_where(byte => byte.is_digit()) else return (written, none)
+  (number, after) = (written[..last_digit + 1], written[last_digit + 1..])
+  if not after.is_empty() { return (number, without_first_space(after)) }
+
+  unsigned = written.trim_start_chars(signs)
+  sign = written[..written.size - unsigned.size]
+  at = unsigned.find_in(signs_and_digits) else panic("it ends in a digit")
+  if at == 0 {
+    (written, none)
+  } else {
+    (sign + unsigned[at..], without_last_space(unsigned[..at]))
+  }
+}
+
+pub fn Amount.parse(written: Str) -> Amount {
+  claim if succeeds { result.written == written }
+  claim if not written.is_empty() and only_digits(written) { succeeds }
+
+  (plain, unit) = cut_unit(written)
+  if unit is some(text) and not is_unit(text) { fail NotAnAmount { written } }
+  number = parse_number(plain) else fail NotAnAmount { written }
+  Amount { written, number, unit }
 }
 
 // Words are spoken from the largest to the smallest and zeros are silent, so the place of the last

@@ -47,10 +47,34 @@ test "anything else is refused" {
     "1.000.000",
     "1e3",
     " 5",
-    "5₮",
     "᠕",
   )
   expect Amount.parse(written) fails NotAnAmount { .. }
+}
+
+test "a unit goes before or after the number, with one space or none" {
+  unit = each("₮", "%", "USD", "US$", "төг", "元")
+  gap = each("", " ", "\u{a0}", "\u{202f}")
+  sign = each("", "+", "-")
+  plain = Amount.parse("{sign}1 000.20")
+  for written in [
+    "{sign}1 000.20{gap}{unit}",
+    "{sign}{unit}{gap}1 000.20",
+    "{unit}{gap}{sign}1 000.20",
+  ] {
+    expect Amount.parse(written) == Amount { written, number: plain.number, unit }
+  }
+}
+
+test "any other use of a unit is refused" {
+  two_units = ["$5₮", "$5$", "5 US $", "US $5", "5k5"]
+  stray_signs = ["-$-5", "+$-5", "--$5", "$--5", "- $5", "$- 5", "5$-", "5-$", "U-S5"]
+  stray_spaces = ["$  5", "5  $", "5 \u{a0}$", "5\t$", "5\u{2009}$", " $5", "5$ ", "5 ", "- 5"]
+  bad_numbers = ["$", "-$", "$1,5", "$.5", "5.$", "$,100", "5,$"]
+  not_units = ["5 төг.", "5м²", "5‰", "5°C", "5e\u{301}", "#5"]
+  for kind in [two_units[..], stray_signs[..], stray_spaces[..], bad_numbers[..], not_units[..]] {
+    for written in kind { expect Amount.parse(written) fails NotAnAmount { .. } }
+  }
 }
 
 // Says the whole number, from its first word to its last, by arithmetic.

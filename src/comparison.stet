@@ -3,7 +3,7 @@ part proofs/comparison
 
 import glue
 import ./amounts { Amount, magnitude_orders_by_size, nearer_zero_is_transitive }
-import ./grammar { Grammar, Missing }
+import ./grammar { Grammar, Missing, word_entry }
 import ./old_filler { OldFiller }
 import ./templates { Incomplete, Piece, Template }
 
@@ -159,21 +159,20 @@ spec fn Message.differs(self) -> Bool {
 // Whether a slot gets no ending for this amount, for want of this entry.
 spec fn needs(template: Template, amount: Amount, grammar: Grammar, entry: Missing) -> Bool {
   any piece in template.pieces {
-    piece is :inflected(_, case) and grammar.lacks(amount.number, case, entry)
+    piece is :inflected(_, case) and grammar.lacks(amount, case, entry)
   }
 }
 
 // Whether a message has the headings that it should, and no others.
 spec fn Message.is_headed_rightly(self, template: Template, grammar: Grammar) -> Bool {
-  numeral = @amount.number.last_numeral()
-  spoken = grammar.words.get(numeral)
+  spoken = grammar.word_for(@amount)
   (every word: Text {
     @headings.has(:changed(word)) == (@differs() and spoken is some(found) and found.text == word)
   })
     and (every entry: Missing {
       @headings.has(:missing(entry))
         == (needs(template, @amount, grammar, entry)
-          or (@differs() and spoken is none and entry == :word(numeral)))
+          or (@differs() and spoken is none and entry == word_entry(@amount)))
     })
     and @headings.any(heading => heading is :old_filler_failed(_)) == (@before is none)
     and (@outcome() == :changed) == (@differs() and spoken is not none)
@@ -250,7 +249,7 @@ fn fill_both(named: NamedTemplate, amount: Amount, grammar: Grammar) -> Message 
 
   if headings.is_empty() and before != after {
     // The word can only be missing here if the template has no ending, and changed in another way.
-    headings.push(:changed(grammar.last_word(amount.number).text)) catch entry {
+    headings.push(:changed(grammar.last_word(amount).text)) catch entry {
       headings.push(:missing(entry))
     }
   }

@@ -1,9 +1,9 @@
-// Chooses the ending for a number, from what the translator supplied and nothing else.
+// Chooses the ending for an amount, from what the translator supplied and nothing else.
 import ./amounts { Amount, Number, Numeral, last_spoken }
 
 pub data Word { text: Text, class: Text }
 
-// What an exception applies to: every number that ends in a word, or just one number.
+// What an exception applies to: every amount that ends in a word, or just one plain number.
 pub type Subject = word(Text) | number(Number)
 
 pub type Grammar {
@@ -39,7 +39,7 @@ pub fn Grammar.new() -> Grammar {
   Grammar {}
 }
 
-fn Grammar.has_word(self, text: Str) -> Bool {
+pub fn Grammar.has_word(self, text: Str) -> Bool {
   @words.any((_, word) => word.text == text) or @units.any((_, word) => word.text == text)
 }
 
@@ -98,49 +98,74 @@ pub fn Grammar.add_exception(edit self, subject: Subject, case: Text, ending: Te
 }
 
 // An entry that the translator has yet to supply.
-pub type Missing = word(Numeral) | ending(class: Text, case: Text)
+pub type Missing = word(Numeral) | unit(Text) | ending(class: Text, case: Text)
 
 Missing is Shown {
   fn text(self) -> Text {
     match self {
       :word(numeral) => "no word for {numeral}"
+      :unit(unit) => "no word for the unit {unit}"
       :ending(class, case) => "no {case} ending for the class {class}"
     }
   }
 }
 
-pub fn Grammar.last_word(self, number: Number) -> read Word {
-  numeral = number.last_numeral()
+// A unit is spoken last, even where it's written first.
+pub fn Grammar.last_word(self, amount: Amount) -> read Word {
+  if amount.unit is some(unit) { return @units.get(unit) else fail Missing.unit(unit) }
+  numeral = amount.number.last_numeral()
   @words.get(numeral) else fail Missing.word(numeral)
 }
 
-// Whether a row of the tables covers this number in this case.
-pub spec fn Grammar.covers(self, number: Number, case: Text) -> Bool {
-  @words.get(number.last_numeral()) is some(word)
-    and (@exceptions.has((:number(number), case))
+// The word that the tables say an amount ends in.
+pub spec fn Grammar.word_for(self, amount: Amount) -> Word? {
+  if amount.unit is some(unit) {
+    @units.get(unit)
+  } else {
+    @words.get(amount.number.last_numeral())
+  }
+}
+
+// The entry that would give that word.
+pub spec fn word_entry(amount: Amount) -> Missing {
+  if amount.unit is some(unit) { :unit(unit) } else { :word(amount.number.last_numeral()) }
+}
+
+// Whether an amount is a plain number that's itself listed as an exception.
+pub spec fn Grammar.singles_out(self, amount: Amount, case: Text) -> Bool {
+  amount.unit is none and @exceptions.has((:number(amount.number), case))
+}
+
+// Whether a row of the tables covers this amount in this case.
+pub spec fn Grammar.covers(self, amount: Amount, case: Text) -> Bool {
+  @word_for(amount) is some(word)
+    and (@singles_out(amount, case)
       or @exceptions.has((:word(word.text), case))
       or @endings.has((word.class, case)))
 }
 
-// Whether the row that applies to this number, the most specific one, gives this ending.
-pub spec fn Grammar.gives(self, number: Number, case: Text, ending: [u8]) -> Bool {
-  word = @words.get(number.last_numeral()) else return false
-  if @exceptions.get((:number(number), case)) is some(listed) { return listed.bytes == ending }
+// Whether the row that applies to this amount, the most specific one, gives this ending.
+pub spec fn Grammar.gives(self, amount: Amount, case: Text, ending: [u8]) -> Bool {
+  word = @word_for(amount) else return false
+  if @singles_out(amount, case) {
+    return @exceptions[(:number(amount.number), case)].bytes == ending
+  }
+
   if @exceptions.get((:word(word.text), case)) is some(listed) { return listed.bytes == ending }
   @endings.get((word.class, case)) is some(listed) and listed.bytes == ending
 }
 
-// Whether this is the entry that has to be added before this number can get its ending: its last
+// Whether this is the entry that has to be added before this amount can get its ending: its last
 // word, or else the ending for that word's class.
-pub spec fn Grammar.lacks(self, number: Number, case: Text, entry: Missing) -> Bool {
-  word = @words.get(number.last_numeral()) else return entry == :word(number.last_numeral())
-  not @covers(number, case) and entry == :ending(word.class, case)
+pub spec fn Grammar.lacks(self, amount: Amount, case: Text, entry: Missing) -> Bool {
+  word = @word_for(amount) else return entry == word_entry(amount)
+  not @covers(amount, case) and entry == :ending(word.class, case)
 }
 
-pub fn Grammar.ending(self, number: Number, case: Text) -> Text {
-  claim succeeds == @covers(number, case)
-  claim if fails Missing(entry) { @lacks(number, case, entry) }
-  claim if succeeds { @gives(number, case, result) }
+pub fn Grammar.ending(self, amount: Amount, case: Text) -> Text {
+  claim succeeds == @covers(amount, case)
+  claim if fails Missing(entry) { @lacks(amount, case, entry) }
+  claim if succeeds { @gives(amount, case, result) }
 
   // Nothing is guessed: the translator wrote this very ending, for this case.
   claim if succeeds {
@@ -150,45 +175,67 @@ pub fn Grammar.ending(self, number: Number, case: Text) -> Text {
 
   // The translator is never asked for an entry that's already there.
   claim if fails Missing.word(numeral) { not @words.has(numeral) }
+  claim if fails Missing.unit(unit) { not @units.has(unit) }
   claim if fails Missing.ending(class, its_case) { not @endings.has((class, its_case)) }
 
-  word = @last_word(number)
-  @exceptions.get((:number(number), case))
-    else @exceptions.get((:word(word.text), case))
+  word = @last_word(amount)
+  if amount.unit is none and @exceptions.get((:number(amount.number), case)) is some(ending) {
+    return ending
+  }
+
+  @exceptions.get((:word(word.text), case))
     else @endings.get((word.class, case))
     else fail Missing.ending(word.class, case)
 }
 
-// Numbers that end in the same spoken word get the same ending, or both get none, unless one of
-// them is itself listed as an exception.
-pub proof fn same_word_same_ending(grammar: Grammar, a: Number, b: Number, case: Text) {
-  require grammar.words.get(a.last_numeral()) is some(word_a)
-    and grammar.words.get(b.last_numeral()) is some(word_b)
+// Amounts that end in the same spoken word, a unit's or a number's, get the same ending, or both
+// get none, unless one of them is a plain number that's listed as an exception.
+pub proof fn same_word_same_ending(grammar: Grammar, a: Amount, b: Amount, case: Text) {
+  require grammar.word_for(a) is some(word_a)
+    and grammar.word_for(b) is some(word_b)
     and word_a.text == word_b.text
-  require not grammar.exceptions.has((:number(a), case))
-  require not grammar.exceptions.has((:number(b), case))
+  require not grammar.singles_out(a, case), not grammar.singles_out(b, case)
 
   claim grammar.covers(a, case) == grammar.covers(b, case)
   claim if grammar.covers(a, case) { grammar.ending(a, case) == grammar.ending(b, case) }
 }
 
-// The ending follows the last word that's spoken. Unless the number is itself listed as an
-// exception, an amount gets the ending that the tables give for that word, whatever its digits are.
+// The ending follows the last word that's spoken. Unless it's itself listed as an exception, a
+// plain number gets the ending that the tables give for that word, whatever its digits are.
 pub proof fn ending_follows_speech(grammar: Grammar, amount: Amount, numeral: Numeral, case: Text) {
-  require last_spoken(amount.written) == numeral.said()
+  require amount.unit is none, last_spoken(amount.written) == numeral.said()
   require not grammar.exceptions.has((:number(amount.number), case))
 
   claim if not grammar.words.has(numeral) {
-    grammar.ending(amount.number, case) fails Missing.word(named) and named == numeral
+    grammar.ending(amount, case) fails Missing.word(named) and named == numeral
   }
 
   claim if grammar.words.get(numeral) is some(word) {
     if (grammar.exceptions.get((:word(word.text), case))
           else grammar.endings.get((word.class, case)))
         is some(listed) {
-      grammar.ending(amount.number, case) == listed
+      grammar.ending(amount, case) == listed
     }
   }
 
   amount.ends_as_spoken()
+}
+
+// An amount with a unit gets the ending of the unit's word, or is reported. Its number has no say.
+pub proof fn ending_follows_unit(grammar: Grammar, amount: Amount, unit: Text, case: Text) {
+  require amount.unit == unit
+
+  claim if not grammar.units.has(unit) {
+    grammar.ending(amount, case) fails Missing.unit(named) and named == unit
+  }
+
+  claim if grammar.units.get(unit) is some(word) {
+    if (grammar.exceptions.get((:word(word.text), case))
+          else grammar.endings.get((word.class, case)))
+        is some(listed) {
+      grammar.ending(amount, case) == listed
+    } else {
+      grammar.ending(amount, case) fails Missing.ending(class, _) and class == word.class
+    }
+  }
 }

@@ -1,6 +1,7 @@
 import ./amounts { Amount }
 
-fn number(written: Str) -> Number { Amount.parse(written).number }
+fn amount(written: Str) -> Amount { Amount.parse(written) }
+fn number(written: Str) -> Number { amount(written).number }
 fn numeral(written: Str) -> Numeral { number(written).last_numeral() }
 
 fn small_grammar() -> Grammar {
@@ -16,30 +17,43 @@ fn small_grammar() -> Grammar {
 
 test "the ending comes from the last word's class" {
   grammar = small_grammar()
-  expect grammar.ending(number("1,020"), "ablative") == "оос"
-  expect grammar.ending(number("20,000"), "ablative") == "аас"
-  expect grammar.ending(number("20,000"), "genitive") == "ын"
+  expect grammar.ending(amount("1,020"), "ablative") == "оос"
+  expect grammar.ending(amount("20,000"), "ablative") == "аас"
+  expect grammar.ending(amount("20,000"), "genitive") == "ын"
 }
 
 test "a number's exception beats its word's, which beats its class's ending" {
   var grammar = small_grammar()
   grammar.add_exception(:word("мянга"), "genitive", "ны")
   grammar.add_exception(:number(number("1000")), "genitive", "ий")
-  expect grammar.ending(number("1,000.00"), "genitive") == "ий"
-  expect grammar.ending(number("-1,000"), "genitive") == "ны"
-  expect grammar.ending(number("21,000"), "genitive") == "ны"
-  expect grammar.ending(number("1,000"), "ablative") == "аас"
+  expect grammar.ending(amount("1,000.00"), "genitive") == "ий"
+  expect grammar.ending(amount("-1,000"), "genitive") == "ны"
+  expect grammar.ending(amount("21,000"), "genitive") == "ны"
+  expect grammar.ending(amount("1,000"), "ablative") == "аас"
 }
 
 test "a missing entry is named, and no other stands in for it" {
   grammar = small_grammar()
-  expect grammar.ending(number("20,000,000"), "ablative") fails Missing.word(Numeral {
+  expect grammar.ending(amount("20,000,000"), "ablative") fails Missing.word(Numeral {
     digit: 1,
     zeros: 6,
   })
 
-  expect grammar.ending(number("90"), "ablative") fails Missing.ending("e", "ablative")
-  expect grammar.ending(number("20"), "genitive") fails Missing.ending("o", "genitive")
+  expect grammar.ending(amount("90"), "ablative") fails Missing.ending("e", "ablative")
+  expect grammar.ending(amount("20"), "genitive") fails Missing.ending("o", "genitive")
+}
+
+test "an amount with a unit gets its unit's ending, and never its number's" {
+  var grammar = small_grammar()
+  grammar.add_unit("$", Word { text: "доллар", class: "a" })
+  grammar.add_exception(:word("доллар"), "genitive", "ийн")
+  grammar.add_exception(:word("хорь"), "ablative", "иос")
+  grammar.add_exception(:number(number("20")), "ablative", "ноос")
+  written = each("$20", "20 $", "$120", "$7")  // There's no word for 7.
+  expect grammar.ending(amount(written), "ablative") == "аас"
+  expect grammar.ending(amount(written), "genitive") == "ийн"
+  expect grammar.ending(amount(written), "dative") fails Missing.ending("a", "dative")
+  expect grammar.ending(amount("20€"), "ablative") fails Missing.unit("€")
 }
 
 test "an entry can't be given twice" {

@@ -1,7 +1,7 @@
 // Builds a Grammar from the translator's CSV files.
 import csv
 import unicode
-import ./amounts { Amount, Numeral }
+import ./amounts { Amount, Number, Numeral }
 import ./grammar { Grammar, Refusal, Subject, Word }
 import ./sheets { InvalidRow, Sheet }
 import ./units { is_unit }
@@ -44,17 +44,30 @@ UnitRow is csv.Csv
 EndingRow is csv.Csv
 ExceptionRow is csv.Csv { subject as "for" }
 
+fn plain_number(amount: Amount) -> Number {
+  if amount.unit is not none {
+    fail InvalidRow {
+      reason: "{amount.written} has a unit, which a number in this table can't have",
+    }
+  }
+
+  amount.number
+}
+
 // A row for a number such as 25 would never be looked up, so it's refused.
 fn parse_numeral(written: Str) -> Numeral {
   amount = Amount.parse(written) catch e { fail InvalidRow { reason: "{e}" } }
-  amount.number.as_numeral() else fail InvalidRow {
+  plain_number(amount).as_numeral() else fail InvalidRow {
     reason: "{written} has no word of its own, as 0 to 9, the tens, 100 and each power of 1000 do",
   }
 }
 
-fn parse_subject(text: Str) -> Subject {
+fn parse_subject(text: Str, grammar: Grammar) -> Subject {
   amount = Amount.parse(text) catch _ { return :word(text) }
-  :number(amount.number)
+
+  // A word may have digits, so w5 could be either a word or an amount with a unit.
+  if amount.unit is not none and grammar.has_word(text) { return :word(text) }
+  :number(plain_number(amount))
 }
 
 pub fn read_grammar(words: Sheet, endings: Sheet, exceptions: Sheet, units: Sheet?) -> Grammar {
@@ -75,7 +88,8 @@ pub fn read_grammar(words: Sheet, endings: Sheet, exceptions: Sheet, units: Shee
   })
 
   exceptions.each_row<ExceptionRow>(row => {
-    grammar.add_exception(parse_subject(row.subject), row.case, row.ending) catch e { refuse(e) }
+    subject = parse_subject(row.subject, grammar)
+    grammar.add_exception(subject, row.case, row.ending) catch e { refuse(e) }
   })
 
   grammar

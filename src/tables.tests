@@ -2,7 +2,7 @@ import ./grammar { Missing }
 import ./samples { endings_csv, exceptions_csv, grammar_of, units_csv, words_csv }
 
 fn Grammar.ending_for(self, written: Str, case: Text) -> Text {
-  @ending(Amount.parse(written).number, case)
+  @ending(Amount.parse(written), case)
 }
 
 // Returns what's wrong with the tables, or "accepted".
@@ -148,6 +148,24 @@ test "an exception may name a unit's word, but not the unit" {
   expect verdict(exceptions: "for,case,ending\nдоллар,dative,т\n") == "accepted"
   expect verdict(exceptions: "for,case,ending\n{each("$", "евро")},dative,т\n")
     .starts_with("exceptions.csv: line 2: the exception is for a word that isn't among")
+}
+
+test "the sample tables have the tögrög, the dollar and the percent" {
+  grammar = grammar_of()
+  expect ["20₮", "$20", "20%"].map(n => grammar.ending_for(n, "ablative")) == ["өөс", "аас", "иас"]
+}
+
+test "a number in the tables takes no unit" {
+  number = each("5₮", "$5", "1 k")
+  reason = "line 2: {number} has a unit, which a number in this table can't have"
+  expect verdict(words: "number,word,class\n{number},үг,a\n") == "words.csv: {reason}"
+  expect verdict(exceptions: "for,case,ending\n{number},dative,т\n") == "exceptions.csv: {reason}"
+}
+
+test "an exception may name a word that looks like an amount with a unit" {
+  grammar =
+    grammar_of(words: "number,word,class\n5,w5,a\n", exceptions: "for,case,ending\nw5,dative,т\n")
+  expect grammar.ending_for("15", "dative") == "т"
 }
 
 // Every character that has one of these Unicode properties.

@@ -106,7 +106,7 @@ spec fn Piece.becomes(self, values: Map<Text, Text>, grammar: Grammar, part: [u8
     :inflected(name, case) => values.get(name) is some(written)
       and part.starts_with(written.bytes + ['-'])
       and Amount.parse(written) returns amount
-      and grammar.gives(amount.number, case, part[written.size + 1..])
+      and grammar.gives(amount, case, part[written.size + 1..])
   }
 }
 
@@ -123,14 +123,14 @@ pub spec fn Piece.has_value(self, values: Map<Text, Text>) -> Bool {
 pub spec fn Piece.is_covered(self, values: Map<Text, Text>, grammar: Grammar) -> Bool {
   :inflected(name, case) = self else return true
   any amount: Amount {
-    values.get(name) == amount.written and grammar.covers(amount.number, case)
+    values.get(name) == amount.written and grammar.covers(amount, case)
   }
 }
 
 // Whether a slot's amount gets no ending for want of this entry.
 pub spec fn Piece.needs(self, values: Map<Text, Text>, grammar: Grammar, entry: Missing) -> Bool {
   self is :inflected(name, case) and any amount: Amount {
-    values.get(name) == amount.written and grammar.lacks(amount.number, case, entry)
+    values.get(name) == amount.written and grammar.lacks(amount, case, entry)
   }
 }
 
@@ -148,7 +148,7 @@ fn Piece.fill(self, values: Map<Text, Text>, grammar: Grammar) -> Text {
     :value(name) => values.get(name) else fail NoValue { name }
     :inflected(name, case) => {
       written = values.get(name) else fail NoValue { name }
-      written + "-" + grammar.ending(Amount.parse(written).number, case)
+      written + "-" + grammar.ending(Amount.parse(written), case)
     }
   }
 }

@@ -5,7 +5,7 @@ spec fn takes_amount(piece: Piece, amount: Amount, values: Map<Text, Text>) -> B
   if piece is :inflected(name, _) { values.get(name) == amount.written }
 }
 
-// An amount's text decides its number, so each slot needs what the amount needs.
+// An amount's text decides its number and its unit, so each slot needs what the amount needs.
 proof fn needs_of_slots(
   template: Template,
   amount: Amount,
