@@ -76,6 +76,15 @@ test "fill refuses a bad template or value" with scenarios {
   })
 }
 
+test "both commands refuse a sign that touches a slot with an ending" with scenarios {
+  advice = "touches a slot that takes an ending. Put it in the value"
+  with_tool(() => {
+    expect run_command(`fill t '${a:dative}' a=20`) == refused("$ {advice}")
+    expect run_compare([`a,{a}₮`, `b,{a:dative}₮`], "20")
+      == refused("templates.csv: line 3: ₮ {advice}")
+  })
+}
+
 test "fill refuses a name that isn't UTF-8, and doesn't print another in its place" with scenarios {
   name = system.decode_file_name([0xc1, 0xe0, 0xf2])  // Бат, in Windows-1251
   with_tool(() => {

@@ -2,6 +2,7 @@
 // an amount with its ending, and a doubled brace is a brace.
 import ./amounts { Amount, NotAnAmount }
 import ./grammar { Grammar, Missing }
+import ./units { is_unit_sign }
 
 pub type Piece = text(Text) | value(name: Text) | inflected(name: Text, case: Text)
 
@@ -10,13 +11,17 @@ pub type Template { pub readonly source: Text, pub readonly pieces: List<Piece> 
   claim @pieces.flat_map(piece => piece.source()) == @source.bytes
   claim every piece in @pieces { piece.hides_no_syntax() }
 
-pub type InvalidTemplate = unmatched_brace | invalid_slot(Text)
+  // No currency sign or % in the text touches a slot that takes an ending.
+  claim every at in 1..@pieces.size { touching_sign(@pieces[at - 1], @pieces[at]) is none }
+
+pub type InvalidTemplate = unmatched_brace | invalid_slot(Text) | touching_sign(Char)
 
 InvalidTemplate is Shown {
   fn text(self) -> Text {
     match self {
       :unmatched_brace => "a brace has no partner. To print one, double it"
       :invalid_slot(slot) => "\{{slot}} isn't \{name} or \{name:case}"
+      :touching_sign(sign) => "{sign} touches a slot that takes an ending. Put it in the value"
     }
   }
 }
@@ -63,6 +68,17 @@ fn parse_slot(slot: Str) -> Piece {
   }
 }
 
+// A unit in the text wouldn't count toward the ending, and would give $20-оос or 20-оос₮.
+fn touching_sign(left: Piece, right: Piece) -> Char? {
+  char = try match (left, right) {
+    (:text(text), :inflected(_, _)) => text.chars.last()
+    (:inflected(_, _), :text(text)) => text.chars.first()
+    else => none
+  }
+
+  if is_unit_sign(char) { char } else { none }
+}
+
 pub fn Template.parse(source: Str) -> Template {
   claim if succeeds { result.source == source }
 
@@ -82,6 +98,12 @@ pub fn Template.parse(source: Str) -> Template {
       (slot, some(after)) = opened.cut('}') else fail InvalidTemplate.unmatched_brace
       pieces.push(parse_slot(slot))
       rest = after
+    }
+  }
+
+  for at in 1..pieces.size {
+    if touching_sign(pieces[at - 1], pieces[at]) is some(sign) {
+      fail InvalidTemplate.touching_sign(sign)
     }
   }
 

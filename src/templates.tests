@@ -27,6 +27,21 @@ test "a malformed template is refused" {
   ) fails :invalid_slot(_)
 }
 
+test "a currency sign or % can't touch a slot that takes an ending" {
+  sign = each('$', '₮', '€', '%', '\u{1ecb0}')
+  (before, after) = each(("", ""), ("ө US", " их"), (`{b}`, `{b}`), (`{{`, `}}`))
+  source = each("{before}{sign}\{a:dative}{after}", "{before}\{a:dative}{sign}{after}")
+  expect Template.parse(source) fails :touching_sign(shown) and shown == sign
+}
+
+test "a sign may stand anywhere else" {
+  values: List<(Text, Text)> = [("a", "20"), ("b", "$")]
+  expect fill(`${a}₮ {a}% {a:dative}`, values) == "$20₮ 20% 20-д"
+  expect fill(`$ {a:dative} ₮`, values) == "$ 20-д ₮"
+  expect fill(`${{{a:dative}}}%`, values) == `${20-д}%`
+  expect fill(`{b}{a:dative} №{a:dative} k{a:dative}`, values) == "$20-д №20-д k20-д"
+}
+
 test "a slot needs a value, and an ending needs an amount" {
   expect fill(each(`{n}`, `{n:dative}`), []) fails NoValue { name: "n" }
   expect fill(`{n:dative}`, [("n", "тав")]) fails NotAnAmount { written: "тав" }
