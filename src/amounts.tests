@@ -26,7 +26,9 @@ test "formatting is kept, and doesn't change the number" {
 }
 
 test "every way of writing an amount is accepted" (drawn: DrawnAmount) {
-  number = Amount.parse(drawn.written()).number
+  amount = Amount.parse(drawn.written())
+  number = amount.number
+  expect amount.unit == drawn.unit()
   expect number.is_negative == (drawn.sign == :minus)
   expect number.whole == drawn.whole().trim_start_chars("0")
   expect number.fraction == if drawn.decimals.sum() == 0 { "" } else { drawn.fraction() }

@@ -14,6 +14,25 @@ pub table Separator | text: Str {
   narrow            | "\u{202f}"
 }
 
+pub table Unit | text: Str {
+  tugrik       | "₮"
+  dollar       | "$"
+  usd          | "USD"
+  percent      | "%"
+  thousand     | "k"
+  euro         | "€"
+}
+
+pub table Gap | text: Str {
+  joined      | ""
+  space       | " "
+  no_break    | "\u{a0}"
+  narrow      | "\u{202f}"
+}
+
+pub type Place = before_sign | after_sign | after_digits
+pub data DrawnUnit { unit: Unit, place: Place, gap: Gap }
+
 type Digit = Int where 0 <= it <= 9
 type Zeros = Int where 0 <= it <= 16
 type FewDigits = List<Digit> where it.size <= 3
@@ -26,6 +45,7 @@ pub data DrawnAmount {
   zeros: Zeros,
   separator: Separator,
   decimals: FewDigits,
+  with_unit: DrawnUnit? = none,
 }
 
 fn joined(digits: [Digit]) -> Text { digits.map(digit => "{digit}").join("") }
@@ -43,15 +63,27 @@ pub fn DrawnAmount.distance(self) -> i128 {
   total
 }
 
-pub fn DrawnAmount.written(self) -> Text {
+fn DrawnAmount.unsigned(self) -> Text {
   whole = @whole()
-  var written: Text = @sign.text
+  var written = ""
   for at, digit in whole.bytes {
     if at > 0 and (whole.size - at) % 3 == 0 { written.add(@separator.text) }
     written.push_char(Char(digit))
   }
 
   if @decimals.is_empty() { written } else { "{written}.{@fraction()}" }
+}
+
+pub fn DrawnAmount.unit(self) -> Text? { @with_unit.map(drawn => "{drawn.unit.text}") }
+
+pub fn DrawnAmount.written(self) -> Text {
+  drawn = @with_unit else return @sign.text + @unsigned()
+  (sign, unit, gap) = (@sign.text, drawn.unit.text, drawn.gap.text)
+  match drawn.place {
+    :before_sign => "{unit}{gap}{sign}{@unsigned()}"
+    :after_sign => "{sign}{unit}{gap}{@unsigned()}"
+    :after_digits => "{sign}{@unsigned()}{gap}{unit}"
+  }
 }
 
 expect DrawnAmount {

@@ -138,6 +138,9 @@ test "units.csv may be absent, but not unreadable" with scenarios {
 
   scenarios.run(main, autostart: false, files: files, () => {
     expect run_command(`fill t '{n:ablative}' n=20`) == CommandResult { stdout: "20-оос\n" }
+    expect run_command(`fill t '{n:ablative}' n=20₮`)
+      == CommandResult { exit_code: 1, stderr: "endings: the tables have no word for the unit ₮\n" }
+
     write_file("t/units.csv", [0xc1, 0xe0, 0xf2])
     expect run_command("fill t text") == refused(`"t/units.csv": it isn't UTF-8 text`)
     write_file("t/units.csv", "")
@@ -251,5 +254,98 @@ test "compare agrees with a plain model" (drawn: List<Form>, listed: Amounts, ga
     for (name, text) in supplied.files() { write_file("t/{name}", text) }
     expect run_compare(rows.map(row => row[..]), listed.map(amount => amount.written()).join("\n"))
       == model.expected_result(forms, listed, supplied)
+  })
+}
+
+// These tables have gaps, units that share words, and an exception for an exact number.
+const unit_rows = "unit,word,class\n₮,төгрөг,ö\n$,доллар,a\nUSD,доллар,a\n%,хувь,a\n"
+
+fn with_units(scene: fn()) {
+  words = "number,word,class\n2,хоёр,o\n5,тав,a\n20,хорь,o\n1000,мянга,a\n"
+  endings = "class,case,ending\na,ablative,аас\no,ablative,оос\nö,ablative,өөс\n"
+    + "a,dative,д\no,dative,д\n"
+  exceptions =
+    "for,case,ending\nхувь,ablative,иас\nдоллар,dative,т\nмянга,dative,нд\n" + "5,ablative,наас\n"
+  with_tool(() => {
+    write_file("t/words.csv", words)
+    write_file("t/endings.csv", endings)
+    write_file("t/exceptions.csv", exceptions)
+    write_file("t/units.csv", unit_rows + "k,мянга,a\n")
+    scene()
+  })
+}
+
+test "fill gives an amount with a unit the ending of the unit's word" with scenarios {
+  with_units(() => {
+    ablatives = `{a:ablative}; {b:ablative}; {c:ablative}; {d:ablative}; {e:ablative}; {a}₮`
+    expect run_command("fill t '{ablatives}' a=20 b=20₮ 'c=$20' d=20% 'e=-1 000.20 USD'")
+      == CommandResult { stdout: "20-оос; 20₮-өөс; $20-аас; 20%-иас; -1 000.20 USD-аас; 20₮\n" }
+
+    mixed = `{a:ablative}; {b:ablative}; {c:dative}; {d:dative}; {e:dative}; {f:dative}`
+    expect run_command("fill t '{mixed}' a=5 b=5₮ 'c=-$7' 'd=USD -7' e=20k f=20,000")
+      == CommandResult { stdout: "5-наас; 5₮-өөс; -$7-т; USD -7-т; 20k-нд; 20,000-нд\n" }
+  })
+}
+
+test "fill reports an unlisted unit, and refuses two units or a second class" with scenarios {
+  with_units(() => {
+    expect run_command(`fill t '{a:ablative}' 'a=20 usd'`) == CommandResult {
+      exit_code: 1,
+      stderr: "endings: the tables have no word for the unit usd\n",
+    }
+
+    expect run_command(`fill t '{a:ablative}' 'a=$5₮'`)
+      == refused(`"$5₮" isn't an amount, such as 1500 or -1,500.25`)
+    write_file("t/units.csv", unit_rows + "k,мянга,o\n")
+    expect run_command(`fill t '{a:ablative}' a=20`)
+      == refused("units.csv: line 6: an earlier row gives this word another class")
+  })
+}
+
+test "compare groups amounts under their units' words, and orders them by number" with scenarios {
+  expected = """
+    9 messages: 5 changed, 1 unchanged, 3 not compared
+
+    Changed, by last spoken word:
+      доллар: 2 messages (limit)
+        smallest: USD 2 in limit
+        old: USD 2-оос их
+        new: USD 2-аас их
+      төгрөг: 1 message (limit)
+        smallest: ₮5 in limit
+        old: ₮5-аас их
+        new: ₮5-өөс их
+      мянга: 2 messages (limit)
+        smallest: k30 in limit
+        old: k30-ээс их
+        new: k30-аас их
+
+    Missing from the tables:
+      no word for the unit €: 1 message (limit)
+        smallest: €7 in limit
+        old: €7-гоос их
+
+    The old filler failed:
+      ValueError: invalid literal for int() with base 10: '₮': 2 messages (limit)
+        smallest: 900 ₮ in limit
+        new: 900 ₮-өөс их
+
+    """
+
+  with_units(() => {
+    lines = "-$20\n1,000\n1,500₮\n€7\nUSD 2\n$5\nk30\n₮5\n900 ₮\n"
+    expect run_compare([`limit,{amount:ablative} их`], lines) == CommandResult {
+      exit_code: 1,
+      stdout: expected,
+      stderr: "endings: 3 messages couldn't be compared\n",
+    }
+  })
+}
+
+test "amounts with the same number tie, whatever their units" with scenarios {
+  (first, second) = each(("k1,000", "1,000"), ("1,000", "k1,000"), ("USD -2", "$2.0"))
+  with_units(() => {
+    report = run_compare([`a,{n:ablative}`], "{first}\n{second}").stdout
+    expect report.contains(": 2 messages (a)\n    smallest: {first} in a\n")
   })
 }

@@ -1,7 +1,7 @@
 // A plain model of all that the compare command prints, on tables with rows left out. It
 // calls none of the program's code, and knows the sample tables only as lines of text.
 import server/scenarios { CommandResult }
-import ./drawn { DrawnAmount }
+import ./drawn { DrawnAmount, Unit }
 import ./samples
 
 pub type Rows = List<List<Text>>
@@ -10,7 +10,7 @@ fn rows_of(csv: Str) -> Rows {
   csv.lines().map(line => line.split(',').map(cell => "{cell}"))
 }
 
-pub data Tables { words: Rows, endings: Rows, exceptions: Rows }
+pub data Tables { words: Rows, endings: Rows, exceptions: Rows, units: Rows }
 
 fn ending_in(rows: Rows, key: Str, case: Str) -> Text? {
   rows.first_where(row => row[0] == key and row[1] == case).map(row => row[2])
@@ -29,6 +29,11 @@ fn last_named(amount: DrawnAmount) -> i128 {
 data Lack { reason: Text }
 
 fn Tables.word(self, amount: DrawnAmount) -> List<Text> {
+  if amount.unit() is some(unit) {
+    return @units.first_where(row => row[0] == unit)
+      else fail Lack { reason: "no word for the unit {unit}" }
+  }
+
   named = "{last_named(amount)}"
   @words.first_where(row => row[0] == named) else fail Lack { reason: "no word for {named}" }
 }
@@ -49,7 +54,14 @@ fn old_ending(written: Str, case: Str) -> Text? {
     else => return none
   }
 
-  try endings.split(' ').get(Int(written[written.size - 1]) - '0')
+  try endings.split(' ').get(try written[written.size - 1].to_digit(10))
+}
+
+// Every template begins with a case that it knows, so it meets a final unit before any directive.
+fn old_error(written: Str) -> Text {
+  last = written.chars.last() else panic("an amount has a digit")
+  if last.is_digit() { return "KeyError: 'directive'" }
+  "ValueError: invalid literal for int() with base 10: '{last}'"
 }
 
 // Each template is one amount in each of these cases.
@@ -69,7 +81,7 @@ fn line_for(form: Form, amount: DrawnAmount, tables: Tables) -> Line {
   cases = form.cases.split(' ').list()
   before = cases.filter_map(case => old_ending(written, case))
   var after = List<Text>(), filed = List<(Int, Text)>(), shown = ""
-  if before.size < cases.size { filed.push((2, "KeyError: 'directive'")) }
+  if before.size < cases.size { filed.push((2, old_error(written))) }
   for case in cases {
     after.push(tables.ending(amount, case)) catch lack { filed.push_unique((1, lack.reason)) }
   }
@@ -133,8 +145,8 @@ pub table Class | text: Str {
   o             | "o"
 }
 
-// The rows to leave out: words by their position, and the ablative or dative of a class.
-pub data Gaps { words: List<u8>, ablative: Class?, dative: Class? }
+// The rows to leave out: words by their position, a unit, and the ablative or dative of a class.
+pub data Gaps { words: List<u8>, unit: Unit?, ablative: Class?, dative: Class? }
 
 pub fn sample_without(gaps: Gaps) -> Tables {
   var words = rows_of(samples.words_csv), endings = rows_of(samples.endings_csv)
@@ -145,16 +157,22 @@ pub fn sample_without(gaps: Gaps) -> Tables {
     }
   }
 
+  // Two more units share their words, with another unit and with a number. € is never listed.
+  units = rows_of(samples.units_csv + "USD,доллар,a\nk,мянга,a\n")
+    .filter(row => gaps.unit is not some(unit) or row[0] != unit.text)
+
   // An exception for a word that was left out would be refused.
   exceptions = rows_of(samples.exceptions_csv)
-    .filter(row => row[0] == "for" or words.any(word => word[1] == row[0]))
-  Tables { words, endings, exceptions }
+    .filter(row => row[0] == "for" or (words + units).any(word => word[1] == row[0]))
+  Tables { words, endings, exceptions, units }
 }
 
 pub fn Tables.files(self) -> List<(Text, Text)> {
-  [("words", @words), ("endings", @endings), ("exceptions", @exceptions)].map(((name, rows)) => {
-    ("{name}.csv", rows.map(row => row.join(",") + "\n").join(""))
-  })
+  [("words", @words), ("endings", @endings), ("exceptions", @exceptions), ("units", @units)].map(
+    ((name, rows)) => {
+      ("{name}.csv", rows.map(row => row.join(",") + "\n").join(""))
+    }
+  )
 }
 
 pub fn Form.row(self) -> Text {

@@ -30,3 +30,14 @@ long_amount = "123456789" * 100_000 + "20"
 run = compare([long_amount])
 assert run.returncode == 0, run.stderr
 assert run.stdout.endswith(f"    new: {long_amount}-оос\n")
+
+# The old filler gives доллар its аас after 3, 5 and 8, and төгрөг its өөс after 4 and 9. It fails on
+# a unit that comes last.
+run = compare(form.format(n) for n in range(30_000, 0, -1) for form in ["${:,}", "₮ -{}", "{}%"])
+assert run.returncode == 1, run.stderr
+assert run.stdout.startswith("90,000 messages: 45,000 changed, 15,000 unchanged, 30,000 not")
+
+long_unit = "төг" * 300_000
+run = compare([f"{long_unit} {long_amount}"])
+assert run.returncode == 1, run.stderr
+assert f"no word for the unit {long_unit}: 1 message" in run.stdout
