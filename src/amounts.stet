@@ -1,7 +1,8 @@
 // Reads amounts, and finds the last word that is spoken in each. An amount is kept as text, so it
 // can have any number of digits, and none is ever rounded.
-part proofs/amounts
+part proofs/amounts, proofs/units
 
+import unicode
 import ./speech { Said, last_said, say, say_scaled }
 import ./units { is_unit, is_unit_char }
 
@@ -33,7 +34,7 @@ pub type Amount {
   claim @number.is_written_in(@written)
 
   // The unit is every letter, currency sign and % that's written, so none of them is ignored.
-  claim (@unit else "").char_list() == @written.chars.filter(is_unit_char) and @unit != ""
+  claim utf8_chars(@unit else "") == unit_chars_in(@written) and @unit != ""
 
 spec fn Number.is_written_in(self, written: [u8]) -> Bool {
   @is_negative == written.has('-')
@@ -54,6 +55,12 @@ spec fn digits_in(text: [u8]) -> [u8] { text.filter(byte => '0' <= byte <= '9') 
 spec fn whole_digits(written: [u8]) -> [u8] { digits_in(written.cut('.').0) }
 spec fn fraction_digits(written: [u8]) -> [u8] { digits_in(written.cut('.').1 else []) }
 
+spec fn is_unit_code(code: Int) -> Bool {
+  0 <= code <= 0x10_ffff and Char.of(u32(code)) is some(char) and is_unit_char(char)
+}
+
+spec fn unit_chars_in(text: [u8]) -> [Int] { utf8_chars(text).filter(is_unit_code) }
+
 spec fn value(digits: [u8]) -> Int { value_of_digits(digits, 10) }
 
 // The word that saying this amount's number aloud ends in.
@@ -66,6 +73,16 @@ pub proof fn Amount.ends_as_spoken(self) {
   claim last_spoken(@written) == @number.last_numeral().said()
 
   leading_zeros_add_nothing(whole_digits(@written))
+}
+
+// No other amount is written the same way, since the text decides the number and the unit.
+pub proof fn Amount.is_decided_by_text(self) {
+  claim every other: Amount {
+    if other.written == @written { other == self }
+  } by {
+    unicode.utf8_round_trips_text(@unit else "")
+    unicode.utf8_round_trips_text(other.unit else "")
+  }
 }
 
 pub data NotAnAmount { written: Text }
@@ -83,8 +100,9 @@ const separators: List<Text> = [","] + spaces
 
 // Groups must have three digits, so that a decimal comma, as in 1,5, isn't misread.
 fn ungrouped(text: Str) -> Text? {
-  claim if result is some(digits) { digits == digits_in(text) }
+  claim if result is some(digits) { digits == digits_in(text) and is_unsigned_number(text) }
 
+  proof digits_are_unsigned(text)
   if is_digits(text) { return text }
   for separator in separators {
     groups = text.split_text(separator)
@@ -92,6 +110,7 @@ fn ungrouped(text: Str) -> Text? {
         and groups[0].size <= 3
         and groups[1..].all(group => group.size == 3) {
       proof separators_are_dropped(text, separator)
+      proof groups_are_unsigned(text, separator)
       return groups.join("")
     }
   }
@@ -101,6 +120,7 @@ fn ungrouped(text: Str) -> Text? {
 
 fn parse_number(written: Str) -> Number? {
   claim if result is some(number) { number.is_written_in(written) }
+  claim if result is not none { unit_chars_in(written).is_empty() }
 
   unsigned = written.strip_prefix("-") else written.trim_prefix("+")
   (before_point, after_point) = unsigned.cut('.')
@@ -108,6 +128,8 @@ fn parse_number(written: Str) -> Number? {
   fraction = after_point else "0"
   if not is_digits(fraction) { return none }
 
+  proof digits_are_unsigned(fraction)
+  proof sign_and_point_are_no_unit(written, unsigned)
   Number {
     is_negative: written.starts_with("-"),
     whole: whole.trim_start_chars("0"),
@@ -116,6 +138,8 @@ fn parse_number(written: Str) -> Number? {
 }
 
 fn without_first_space(text: Str) -> Str {
+  claim text.ends_with(result) and is_gap(text.bytes[..text.size - result.size])
+
   for space in spaces {
     if text.strip_prefix(space) is some(rest) { return rest }
   }
@@ -124,6 +148,8 @@ fn without_first_space(text: Str) -> Str {
 }
 
 fn without_last_space(text: Str) -> Str {
+  claim text.starts_with(result) and is_gap(text.bytes[result.size..])
+
   for space in spaces {
     if text.strip_suffix(space) is some(rest) { return rest }
   }
@@ -137,18 +163,25 @@ const signs_and_digits = ascii_set("+-0123456789")
 // Returns what stands for the number and for the unit, and checks neither. A sign before the unit
 // goes to the number, so -$5 gives -5, and -$-5 gives --5.
 fn cut_unit(written: Str) -> (Text, Str?) {
+  claim if result.1 is none { result.0 == written }
+  claim if only_digits(written) { result.1 is none }
+  claim if result.1 is some(unit) and is_unit(unit) { is_cut_into(written, result.0, unit) }
+
   last_digit = written.bytes.find_last_where(byte => byte.is_digit()) else return (written, none)
   (number, after) = (written[..last_digit + 1], written[last_digit + 1..])
-  if not after.is_empty() { return (number, without_first_space(after)) }
+  if not after.is_empty() {
+    unit = without_first_space(after)
+    proof unit_is_cut_out(number, after, "", unit)
+    return (number, unit)
+  }
 
   unsigned = written.trim_start_chars(signs)
   sign = written[..written.size - unsigned.size]
   at = unsigned.find_in(signs_and_digits) else panic("it ends in a digit")
-  if at == 0 {
-    (written, none)
-  } else {
-    (sign + unsigned[at..], without_last_space(unsigned[..at]))
-  }
+  if at == 0 { return (written, none) }
+  unit = without_last_space(unsigned[..at])
+  proof unit_is_cut_out(sign, unsigned[..at], unsigned[at..], unit)
+  (sign + unsigned[at..], unit)
 }
 
 pub fn Amount.parse(written: Str) -> Amount {

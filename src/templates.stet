@@ -170,7 +170,9 @@ fn Piece.fill(self, values: Map<Text, Text>, grammar: Grammar) -> Text {
     :value(name) => values.get(name) else fail NoValue { name }
     :inflected(name, case) => {
       written = values.get(name) else fail NoValue { name }
-      written + "-" + grammar.ending(Amount.parse(written), case)
+      amount = Amount.parse(written)
+      proof amount.is_decided_by_text()
+      written + "-" + grammar.ending(amount, case)
     }
   }
 }

@@ -21,4 +21,6 @@ proof fn needs_of_slots(
   claim if every piece in template.pieces { piece.is_covered(values, grammar) } {
     every entry: Missing { not needs(template, amount, grammar, entry) }
   }
+
+  amount.is_decided_by_text()
 }
