@@ -80,6 +80,7 @@ pub proof fn Amount.is_decided_by_text(self) {
   claim every other: Amount {
     if other.written == @written { other == self }
   } by {
+    // The two units have the same characters, and so the same bytes.
     unicode.utf8_round_trips_text(@unit else "")
     unicode.utf8_round_trips_text(other.unit else "")
   }

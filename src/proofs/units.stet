@@ -25,26 +25,12 @@ spec fn is_cut_into(written: [u8], plain: [u8], unit: [u8]) -> Bool {
     and if unit_chars_in(plain).is_empty() { unit_chars_in(written) == utf8_chars(unit) }
 }
 
-proof fn unit_chars_join(a: [u8], b: [u8]) {
-  require is_utf8(a)
-  claim unit_chars_in(a + b) == unit_chars_in(a) + unit_chars_in(b)
-
-  utf8_chars_join(a, b)
-}
-
-// The ASCII characters from + to 9 are the signs, the comma, the point, the slash and the digits.
-proof fn figures_are_no_unit(code: Int) {
-  claim if '+' <= code <= '9' { not is_unit_code(code) }
-}
-
 proof fn digits_are_unsigned(text: [u8]) {
   decreases text.size
   claim if only_digits(text) { is_unsigned_number(text) }
 
   if text.is_empty() or not only_digits(text) { return }
-  figures_are_no_unit(text[0])
   digits_are_unsigned(text[1..])
-  prove utf8_chars(text) == [Int(text[0])] + utf8_chars(text[1..])
 }
 
 proof fn separator_is_no_unit(text: [u8]) {
@@ -53,8 +39,6 @@ proof fn separator_is_no_unit(text: [u8]) {
 
   prove not is_unit_code(' ') and not is_unit_code(',')
   prove not is_unit_code(0xa0) and not is_unit_code(0x202f)
-  prove utf8_chars(" ") == [0x20] and utf8_chars(",") == [0x2c]
-  prove utf8_chars("\u{a0}") == [0xa0] and utf8_chars("\u{202f}") == [0x202f]
 }
 
 proof fn groups_are_unsigned(text: [u8], separator: [u8]) {
@@ -64,7 +48,6 @@ proof fn groups_are_unsigned(text: [u8], separator: [u8]) {
   claim is_unsigned_number(text)
 
   at = first_split_index(text, separator, 0)
-  digits_are_unsigned(text)
   if at < 0 { return }
 
   (group, rest) = (text[..at], text[at + separator.size..])
@@ -73,9 +56,6 @@ proof fn groups_are_unsigned(text: [u8], separator: [u8]) {
   digits_are_unsigned(group)
   separator_is_no_unit(separator)
   groups_are_unsigned(rest, separator)
-  utf8_ascii(group)
-  unit_chars_join(separator, rest)
-  unit_chars_join(group, separator + rest)
 }
 
 proof fn sign_and_point_are_no_unit(written: Str, unsigned: Str) {
@@ -85,11 +65,7 @@ proof fn sign_and_point_are_no_unit(written: Str, unsigned: Str) {
   require is_unsigned_number(unsigned.cut('.').0), is_unsigned_number(unsigned.cut('.').1 else "")
   claim unit_chars_in(written).is_empty() and not unsigned.has('-')
 
-  figures_are_no_unit('+')
-  figures_are_no_unit('-')
-  figures_are_no_unit('.')
   if unsigned.bytes.find('.') is some(at) { utf8_chars_around(unsigned, at, is_unit_code) }
-  prove unit_chars_in(unsigned).is_empty()
   if written != unsigned { utf8_chars_around(written, 0, is_unit_code) }
 }
 
@@ -98,7 +74,6 @@ proof fn ascii_byte_is_a_char(text: [u8], at: Int) {
   claim utf8_chars(text).has(Int(text[at]))
 
   utf8_chars_cut(text, at)
-  prove utf8_chars(text[at..])[0] == text[at]
 }
 
 proof fn unit_has_no_figures(unit: Str) {
@@ -106,18 +81,14 @@ proof fn unit_has_no_figures(unit: Str) {
   claim has_no_figures(unit) and unit_chars_in(unit) == utf8_chars(unit)
 
   prove every char in unit.char_list() { is_unit_char(char) }
-  prove every code in utf8_chars(unit) { is_unit_code(code) }
   prove every at in 0..unit.size { unit[at] is not '0'..='9' | '.' | '-' } by {
     if unit[at] < 128 { ascii_byte_is_a_char(unit, at) }
-    figures_are_no_unit(unit[at])
   }
 }
 
 proof fn number_skips(before: [u8], skipped: [u8], after: [u8]) {
   require has_no_figures(skipped)
   claim has_same_number(before + skipped + after, before + after)
-
-  prove digits_in(skipped).is_empty()
 
   (written, plain) = (before + skipped + after, before + after)
   if before.find('.') is some(at) {
@@ -126,8 +97,6 @@ proof fn number_skips(before: [u8], skipped: [u8], after: [u8]) {
   } else if after.find('.') is some(at) {
     prove written.cut('.') == (before + skipped + after[..at], some(after[at + 1..]))
     prove plain.cut('.') == (before + after[..at], some(after[at + 1..]))
-  } else {
-    prove not written.has('.') and not plain.has('.')
   }
 }
 
@@ -145,18 +114,16 @@ proof fn unit_is_cut_out(before: Str, spaced: Str, after: Str, unit: Str) {
     gap = spaced.bytes[unit.size..]
     prove spaced.bytes == unit.bytes + gap
     separator_is_no_unit(gap)
-    unit_chars_join(unit, gap)
   } else {
     gap = spaced.bytes[..spaced.size - unit.size]
-    prove spaced.bytes == gap + unit.bytes
     separator_is_no_unit(gap)
-    unit_chars_join(gap, unit)
+    utf8_chars_join(gap, unit)
   }
 
+  // With or without its space, the unit adds its own characters and nothing to the number.
   prove has_no_figures(spaced) and unit_chars_in(spaced) == utf8_chars(unit)
   number_skips(before, spaced, after)
-  unit_chars_join(before, after)
-  unit_chars_join(spaced, after)
-  unit_chars_join(before, spaced.bytes + after.bytes)
-  prove before.bytes + spaced.bytes + after.bytes == before.bytes + (spaced.bytes + after.bytes)
+  utf8_chars_join(before, after)
+  utf8_chars_join(spaced, after)
+  utf8_chars_join(before, spaced.bytes + after.bytes)
 }
