@@ -1,8 +1,9 @@
 # Word endings after numbers
 
 In Mongolian, the ending after a number depends on its last spoken word: 20-оос (хорь), but
-20,000-аас (мянга). This command chooses endings that way, from a translator's tables. It also runs
-the app's older Python filler, which looks only at the final digit, and shows which messages change.
+20,000-аас (мянга). A unit is spoken last, even where it's written first: 20₮-өөс (төгрөг), $20-аас
+(доллар). This command chooses endings that way, from a translator's tables. It also runs the app's
+older Python filler, which looks only at the final digit, and shows which messages change.
 
 ## Running it
 `stet build` writes tmp/main, and needs Python 3.11 or later and a C compiler. Keep the folder
@@ -12,6 +13,8 @@ Fill one message:
 
     $ tmp/main fill sample/tables '{name}, {amount:ablative} их' name=Бат amount=20,000
     Бат, 20,000-аас их
+    $ tmp/main fill sample/tables '{low:ablative} {high:ablative}' 'low=$20' high=20%
+    $20-аас 20%-иас
 
 Fill each template with each amount, through both versions:
 
@@ -30,34 +33,59 @@ the old filler fails on a message, 2 for bad input, and 3 if the message or the 
 couldn't be written.
 
 ## What it reads
-All files, and `fill`'s template and values, are UTF-8. The tables are three CSV files in one folder.
+All files, and `fill`'s template and values, are UTF-8. The tables are CSV files in one folder.
 **No translator has checked those in sample/tables.**
 
 | File | Columns | Rows |
 |-|-|-|
 | words.csv | number, word, class | 0 to 9, the tens, 100 and each power of 1,000. Give just the last word: наяд for их наяд |
+| units.csv | unit, word, class | A unit and the word that it's spoken as. Units may share a word, with each other or with a number. Without this file, no unit is listed |
 | endings.csv | class, case, ending | The ending for a vowel class in a case, without its hyphen. The translator names the classes and cases |
-| exceptions.csv | for, case, ending | `for` is a word, or one exact number. A number's row beats a word's, which beats the class's |
+| exceptions.csv | for, case, ending | `for` is a number's or a unit's word, or one exact number. A number's row beats a word's, which beats the class's. It never applies to an amount with a unit |
 
 - **Templates.** `{name}` is a value, `{name:case}` is an amount with a hyphen and its ending, and
-  `{{` and `}}` are braces. `compare` reads a CSV file with the columns name and template.
+  `{{` and `}}` are braces. `compare` reads a CSV file with the columns name and template. A currency
+  sign or % can't touch a slot that takes an ending, as in `${a:dative}`: put it in the value.
 - **Amounts** have any number of digits, and may have a sign, commas or spaces between thousands, and
   a fraction after a point. `compare` reads one from each line.
-- **The old filler** is legacy/filler.py, which is built into the program and runs in a sandbox. To
-  use another, replace that file, keep its `fill(template, values)`, and build again. It fails on a
-  message if it raises an exception or returns anything but text. If it ends its whole process, as
-  `os._exit` does, the command stops with 101 and no report.
+- **Units** are runs of letters, currency signs and %, matched exactly as spelled. An amount may have
+  one, before or after its number, with one space or none: 20₮, USD 20, -$5 or $-5. The hyphen and
+  the ending follow the whole amount.
+- **The old filler** is legacy/filler.py. **It's a stand-in, written from the spec's description, and
+  isn't the team's own.** It's built into the program and runs in a sandbox. To use another, replace
+  that file, keep its `fill(template, values)`, and build again. It fails on a message if it raises
+  an exception, as the stand-in does when a unit comes last, or returns anything but text. If it ends
+  its whole process, as `os._exit` does, the command stops with 101 and no report.
+
+## Limits
+- A fraction's digits are spoken as written, so 12.5 ends in the word for 5, and 12.50 in the word
+  for 50. A fraction of only zeros is silent, so 1,000.00 ends in the word for 1,000.
+- A comma always groups thousands, and a point always begins a fraction. So 0,500 is five hundred,
+  1.000 is one, and 1,5 is refused.
+- An ending depends on its own slot's value alone, so a number can't be split over slots.
+  `{whole}.{cents:ablative}` with 20 and 00 gives 20.00-ээс, where the one amount gives 20.00-оос. A
+  unit counts only if it's in that value too.
+- An exception names a word or one exact number, and nothing else.
+- -0 isn't 0, so an exception for 0 doesn't cover -0.00. An exception for zero's word covers both.
+- The smallest example is the one whose number is nearest to zero, so 5 comes before -5,000. Units
+  aren't converted, so $5 and 5k tie.
+- The traditional script isn't supported: a word or an ending with its vowel separator (U+180E) is
+  refused.
 
 ## What's proved, and what's tested
 Proved, for any tables and for amounts of any length:
-- **The ending follows the last spoken word.** The word that's looked up for an amount is the one that
-  saying it aloud ends in. Two amounts that end in the same word get the same ending in a case, or
-  both get none, unless one of them is itself listed as an exception. src/speech.stet defines how a
-  number is said. That it's how Mongolian says it is for a translator to confirm.
-- **No ending is guessed.** A number gets an ending exactly when the tables have its word and a row
+- **The ending follows the last spoken word.** The word that's looked up for a plain number is the
+  one that saying it aloud ends in. Two amounts that end in the same word, a unit's or a number's,
+  get the same ending in a case, or both get none, unless one is a plain number listed as an
+  exception. src/speech.stet defines how a number is said. That it's how Mongolian says it is for a
+  translator to confirm.
+- **An amount with a unit never gets its ending from its number.** Its unit is all of its letters,
+  currency signs and %. It gets the ending of that unit's word, or a missing entry is named. Which
+  characters count as letters and currency signs is only tested, on every character.
+- **No ending is guessed.** An amount gets an ending exactly when the tables have its word and a row
   that applies, and that ending is the most specific row's. Reading the CSV files into the tables is
   only tested.
-- **Digits aren't altered.** What `fill` prints is the template's text in order, with each value
+- **Amounts aren't altered.** What `fill` prints is the template's text in order, with each value
   exactly as the command line gave it, and a hyphen and its ending after each amount that takes one.
   In `compare`, each line of the amounts file that isn't blank gives one amount, which both fillers
   get as it was written, less the spaces around it.
@@ -70,12 +98,13 @@ Proved, for any tables and for amounts of any length:
   differently and the tables give that word for its amount. One that can't be compared is counted
   under each entry that it lacks, and under the old filler's error if there was one. This holds
   whatever text or error the old filler gives. Turning its other answers into errors is only tested.
-- **Each example is the smallest.** It's one of its group's messages, and none of those is nearer to
-  zero, by exact arithmetic. Which of two equal amounts is shown is only tested.
+- **Each example is the smallest.** It's one of its group's messages, and none of those has a number
+  nearer to zero, by exact arithmetic. Which of two that tie is shown is only tested.
 
 The proofs of `compare` stop at the groups and the totals. The report's text and order are only
 tested, against a plain model on generated amounts and tables with gaps.
 
-Also only tested: which templates, formatted amounts and table cells are accepted; refusing an
-argument that isn't UTF-8; reading the rows of the templates file; what `compare` puts in a slot with
-no ending; the error messages and exit codes; and all of the Python.
+Also only tested: which templates, formatted amounts and table cells are accepted, including where a
+unit or a sign may stand; refusing an argument that isn't UTF-8; reading the rows of the templates
+file; what `compare` puts in a slot with no ending; the error messages and exit codes; and all of the
+Python.
