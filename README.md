@@ -41,7 +41,7 @@ All files, and `fill`'s template and values, are UTF-8. The tables are CSV files
 | words.csv | number, word, class | 0 to 9, the tens, 100 and each power of 1,000. Give just the last word: наяд for их наяд |
 | units.csv | unit, word, class | A unit and the word that it's spoken as. Units may share a word, with each other or with a number. Without this file, no unit is listed |
 | endings.csv | class, case, ending | The ending for a vowel class in a case, without its hyphen. The translator names the classes and cases |
-| exceptions.csv | for, case, ending | `for` is a number's or a unit's word, or one exact number. A number's row beats a word's, which beats the class's. It never applies to an amount with a unit |
+| exceptions.csv | for, case, ending | `for` is a number's or a unit's word, or one exact number. A number's row beats a word's, which beats the class's. An amount with a unit never takes a number's row |
 
 - **Templates.** `{name}` is a value, `{name:case}` is an amount with a hyphen and its ending, and
   `{{` and `}}` are braces. `compare` reads a CSV file with the columns name and template. A currency
