@@ -1,9 +1,11 @@
 # Notes
 
 ## Open questions
-- **Should a sign that's near a slot be refused too?** We refuse only one that touches it in the
-  template's text. So `$ {a:ablative}` and `{a:ablative} ₮` are filled, as are `USD{a:ablative}` and
-  `{sign}{a:ablative}`, and with a=20 each gets the ending of 20 and not of the unit.
+- **Is it right that `--max` leaves out an amount that it can't keep whole?** The ticket says to keep
+  as much of the start as fits, but that would print 5,000,000₮ as 5,000…, against rule 4. We keep
+  the rule and cut before the amount, so such a message is shorter than N.
+- **Should `--max` keep other figures whole too?** It protects only a slot's value that is an amount.
+  Figures in the template's own text, or in a value such as "5,000 төг.", are cut like any text.
 - **The team's own filler and the translator's tables weren't supplied.** legacy/filler.py is written
   from the spec's description, and no translator has checked the tables in sample/.
 
@@ -13,10 +15,13 @@
 2. The ending follows the last word that is spoken, so 20, 1,000 and 1,000,000 aren't treated alike.
 3. An amount with a unit never gets its ending from its number. If the unit's entry is missing, that's
    reported.
-4. An amount is printed exactly as given, unit and all, and its digits are never altered.
+4. An amount is printed exactly as given, unit and all, and its digits are never altered. So a
+   shortened message has all of an amount or none of it.
 5. A missing table entry is reported and never guessed.
 6. Every message that changes is counted under its spoken word, and no other message is.
 7. The example shown for a word is its smallest: its number is nearest to zero, whatever its unit.
+8. With `--max N`, no printed message is longer than N characters.
+9. A message that fits is the same with `--max` as without it.
 
 ## Other rules
 - In `compare`, every slot that takes an ending gets the same amount, so that a message has one word
@@ -37,7 +42,7 @@
 - The tables are refused too for a cell of the unit column that isn't a unit, and for a number with a
   unit in words.csv or exceptions.csv. A listed word that looks like one, such as w5, is still a word.
 - A units.csv that's there but can't be read is bad input, and isn't taken for an absent one.
-- A unit has no point, figure or combining mark, so "төг." and м² aren't units.
+- A unit has no figure or combining mark, so м² isn't one.
 - A CSV file needs a header, even with no rows, and no two columns may have one name. Extra columns,
   empty lines and rows of blank cells are ignored, but a row needs as many cells as the header.
 - A table's file can't be a link that leads out of the tables' folder.
@@ -49,3 +54,7 @@
 - A template is refused if a currency sign or % in its text touches a slot that takes an ending. The
   error shows the first such sign.
 - The report shows a line break or a tab in a message as \n, \r or \t.
+- A message is filled in full before it's shortened, so a missing entry or a bad value is reported
+  even if its slot would have been cut off.
+- The N of `--max` is written in the digits 0 to 9, with no separators. It may have a plus sign or
+  leading zeros, and be of any size. Giving `--max` twice is bad input.

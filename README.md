@@ -65,6 +65,9 @@ All files, and `fill`'s template and values, are UTF-8. The tables are CSV files
 - An ending depends on its own slot's value alone, so a number can't be split over slots.
   `{whole}.{cents:ablative}` with 20 and 00 gives 20.00-ээс, where the one amount gives 20.00-оос. A
   unit counts only if it's in that value too.
+- Only a sign that touches a slot is refused, since one that's further off may belong to another
+  amount. So `{a:ablative} ₮` is filled, and with 20 it gets the ending of 20 and not of төгрөг.
+- A unit has no point, so the abbreviation "төг." isn't one.
 - An exception names a word or one exact number, and nothing else.
 - -0 isn't 0, so an exception for 0 doesn't cover -0.00. An exception for zero's word covers both.
 - The smallest example is the one whose number is nearest to zero, so 5 comes before -5,000. Units
