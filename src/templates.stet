@@ -177,14 +177,11 @@ fn Piece.fill(self, values: Map<Text, Text>, grammar: Grammar) -> Text {
   }
 }
 
-pub fn Template.fill(self, values: Map<Text, Text>, grammar: Grammar) -> Text {
-  // The message is what each piece becomes, in order, so it never lacks a digit or an ending.
+// Returns the parts of the message, one for each piece.
+pub fn Template.fill_pieces(self, values: Map<Text, Text>, grammar: Grammar) -> List<Text> {
   claim if succeeds {
-    any texts: List<Text> {
-      result == texts.join("")
-        and texts.size == @pieces.size
-        and every at, piece in @pieces { piece.becomes(values, grammar, texts[at]) }
-    }
+    result.size == @pieces.size
+      and every at, piece in @pieces { piece.becomes(values, grammar, result[at]) }
   }
 
   // It's filled whenever each slot has its value, and the tables cover each amount.
@@ -220,5 +217,18 @@ pub fn Template.fill(self, values: Map<Text, Text>, grammar: Grammar) -> Text {
   }
 
   if not missing.is_empty() { fail Incomplete { missing } }
-  parts.join("")
+  parts
+}
+
+pub fn Template.fill(self, values: Map<Text, Text>, grammar: Grammar) -> Text {
+  // The message is what each piece becomes, in order, so it never lacks a digit or an ending.
+  claim if succeeds {
+    any texts: List<Text> {
+      result == texts.join("")
+        and texts.size == @pieces.size
+        and every at, piece in @pieces { piece.becomes(values, grammar, texts[at]) }
+    }
+  }
+
+  @fill_pieces(values, grammar).join("")
 }

@@ -1,0 +1,99 @@
+import ./drawn { DrawnAmount }
+import ./samples { grammar_of, units_csv, words_csv }
+import ./templates { Incomplete, NoValue }
+
+fn fill(source: Str, values: [(Text, Text)], limit: Limit) -> Text {
+  fill_within(Template.parse(source), Map.of_pairs(values), grammar_of(), limit)
+}
+
+test "a message is shortened only if it has too many code points" {
+  expect fill("ө🏦\nи\u{306}", [], each(5, 6, Int.max_value())) == "ө🏦\nи\u{306}"
+  expect fill("ө🏦\nи\u{306}", [], 4) == "ө🏦\n…"
+  expect fill("Сайн уу", [], 6) == "Сайн …"
+  expect fill("Сайн уу", [], 1) == "…"
+  expect fill("ө", [], 1) == "ө"
+  expect fill("", [], 1) == ""
+}
+
+test "an amount that doesn't fit is left out whole, with its sign and its unit" {
+  written = each("20", "5,000,000", "-1 000.20", "20₮", "20 %", "-$20", "$ -20")
+  source = each(`Дүн: {n:ablative} их`, `Дүн: {n} их`)
+  length = written.char_count()
+  expect fill(source, [("n", written)], each(6..6 + length)) == "Дүн: …"
+  expect fill(source, [("n", written)], 6 + length) == "Дүн: {written}…"
+}
+
+test "an amount that's longer than the limit leaves only the ellipsis" {
+  expect fill(`{n}`, [("n", "5,000")], each(1..5)) == "…"
+  expect fill(`{n}`, [("n", "5,000")], 5) == "5,000"
+}
+
+test "an ending is cut like any word" {
+  expect fill(`{n:ablative} их`, [("n", "20₮")], 5) == "20₮-…"
+  expect fill(`{n:ablative} их`, [("n", "20₮")], 7) == "20₮-өө…"
+}
+
+test "figures that aren't a slot's amount are cut like any text" {
+  expect fill("Утас 1800-1888", [], 8) == "Утас 18…"
+  expect fill(`{day}`, [("day", "2027-01-08")], 7) == "2027-0…"
+}
+
+test "a slot that would be cut off still needs its value and its entries" {
+  expect fill(`Сайн уу {n}`, [], 3) fails NoValue { name: "n" }
+  expect fill(`Сайн уу {n:directive}`, [("n", "5")], 3) fails Incomplete { .. }
+}
+
+table Words | source: Str | printed: Str {
+  letters   | "их ө"      | "их ө"
+  figures   | "100"       | "100"
+  open      | `{{`        | `{`
+  line_end  | "\r\n"      | "\r\n"
+  emoji     | "🏦"        | "🏦"
+  ellipsis  | "…"         | "…"
+  name      | `{name}`    | "Бат-Эрдэнэ"
+  nothing   | `{nothing}` | ""
+}
+
+type Drawn = words(Words) | amount(DrawnAmount, takes_ending: Bool)
+type FewDrawn = List<Drawn> where it.size <= 8
+
+// With these rows, every amount that can be drawn has an ending.
+fn full_grammar() -> Grammar {
+  grammar_of(
+    words: words_csv + "1000000000000000,тунамал,a\n1000000000000000000,ингүүмэл,e\n",
+    units: units_csv + "USD,доллар,a\nk,мянга,a\n€,евро,o\n",
+  )
+}
+
+// The model cuts the message into amounts and single characters, and tries every run of those.
+test "every limit agrees with a plain model" (drawn: FewDrawn) {
+  grammar = full_grammar()
+  var values = Map<Text, Text>(), source = "", unbroken = List<Text>()
+  values["name"] = "Бат-Эрдэнэ"
+  values["nothing"] = ""
+  for at, item in drawn {
+    match item {
+      :words(words) => {
+        source.add(words.source)
+        for char in words.printed.chars { unbroken.push("{char}") }
+      }
+      :amount(amount, takes_ending) => {
+        values["n{at}"] = amount.written()
+        source.add(if takes_ending { "\{n{at}:dative}" } else { "\{n{at}}" })
+        unbroken.push(amount.written())
+        if takes_ending {
+          ending = grammar.ending(Amount.parse(amount.written()), "dative")
+          for char in "-{ending}".chars { unbroken.push("{char}") }
+        }
+      }
+    }
+  }
+
+  template = Template.parse(source)
+  message = unbroken.join("")
+  candidates = List.filled_by(unbroken.size, count => unbroken[..count].join("") + "…") + [message]
+  for limit in 1..message.char_list().size + 3 {
+    expect fill_within(template, values, grammar, limit)
+      == candidates.last_where(candidate => candidate.char_list().size <= limit)
+  }
+}
