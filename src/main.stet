@@ -1,4 +1,4 @@
-// endings fill TABLES TEMPLATE NAME=VALUE...
+// endings fill [--max N] TABLES TEMPLATE NAME=VALUE...
 // endings compare TABLES TEMPLATES AMOUNTS
 //
 // Only this module reads files and prints.
@@ -11,6 +11,7 @@ import ./grammar { Grammar }
 import ./inputs
 import ./report
 import ./sheets { Sheet }
+import ./shortening { Limit }
 import ./tables
 import ./templates { Incomplete, Template }
 
@@ -29,6 +30,7 @@ data Fill {
   tables: cli.File,
   template: Argument,      // such as "{amount:ablative} их"
   values: List<Argument>,  // such as amount=20,000
+  max: Text?,              // shorten the message to at most N characters
 }
 
 data Compare {
@@ -40,7 +42,7 @@ data Compare {
 Options is cli.Cli { command as "COMMAND" }
 
 Fill is cli.Cli {
-  tables as "TABLES", template as "TEMPLATE", values as "VALUE"
+  tables as "TABLES", template as "TEMPLATE", values as "VALUE", max as "--max N"
 }
 
 Compare is cli.Cli {
@@ -120,6 +122,13 @@ fn parse_values(arguments: [Text]) -> Map<Text, Text> {
   values
 }
 
+// A number that's too large for a Size becomes the largest one, which every message fits too.
+fn parse_limit(given: Str) -> Limit {
+  number = given.trim_prefix("+").bytes.parse_size_clamped()
+  if number is some(limit) and limit >= 1 { return limit }
+  fail bad_input("--max must be a whole number, 1 or more")
+}
+
 fn fill(options: Fill) {
   // All that's printed is the given template, filled with the given values by the given tables.
   claim print.calls.size <= 1 and if succeeds { print returned _ }
@@ -128,14 +137,22 @@ fn fill(options: Fill) {
       and folder.display() == options.tables.path().display()
       and Template.parse(options.template) returns template
       and parse_values(options.values) returns values
-      and template.fill(values, grammar) returns message
-      and text == message + "\n"
+      and match options.max {
+        none => template.fill(values, grammar) returns message and text == message + "\n"
+        some(given) => parse_limit(given) returns limit
+          and shortening.fill_within(template, values, grammar, limit) returns message
+          and text == message + "\n"
+      }
   }
 
+  limit: Limit? = if options.max is some(given) { parse_limit(given) } else { none }
   template = Template.parse(options.template) catch e { fail bad_input("{e}") }
   values = parse_values(options.values)
   grammar = read_grammar(options.tables.path())
-  message = template.fill(values, grammar) catch e {
+  message = match limit {
+    none => template.fill(values, grammar)
+    some(most) => shortening.fill_within(template, values, grammar, most)
+  } catch e {
     fail match e {
       Incomplete(incomplete) => Stop {
         exit_code: exit_incomplete,
@@ -201,7 +218,7 @@ fn main() -> u8 {
     last cli.read<Options> returned options and identical(options.command, :compare(given))
   }
 
-  options = cli.read<Options>("endings") catch e { return cli.report(e) }
+  options = cli.read<Options>("endings", reject_repeats: true) catch e { return cli.report(e) }
   run(options.command) catch stop {
     for reason in stop.reasons { Log.line("endings: {system.unquoted_line(reason)}") }
     return stop.exit_code

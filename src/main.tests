@@ -349,3 +349,72 @@ test "amounts with the same number tie, whatever their units" with scenarios {
     expect report.contains(": 2 messages (a)\n    smallest: {first} in a\n")
   })
 }
+
+test "fill --max shortens a message only if it's too long" with scenarios {
+  limit = `'{name}, {amount:ablative} их дүн оруулна уу.' name=Бат amount=20,000₮`
+  branch = `'{name} танаа, {amount:ablative} их гүйлгээ хийхийн тулд салбарт хандана уу.'`
+  cases: List<(Text, Text)> = [
+    ("35 t {limit}", "Бат, 20,000₮-өөс их дүн оруулна уу."),
+    ("34 t {limit}", "Бат, 20,000₮-өөс их дүн оруулна у…"),
+    (
+      "70 t {branch} name=Мөнх-Эрдэнэ amount=5,000,000₮",
+      "Мөнх-Эрдэнэ танаа, 5,000,000₮-өөс их гүйлгээ хийхийн тулд салбарт хан…",
+    ),
+    (`15 t '{amount:ablative} их: {name}' amount=20 name=Батбаяр`, "20-оос их: Бат…"),
+    ("14 t '\{\{🏦}}\n\{amount:ablative} их дүн оруулна уу.' amount=5", "\{🏦}\n5-аас их …"),
+    ("1 t 'Сайн уу'", "…"),
+  ]
+
+  with_tool(() => {
+    for (arguments, message) in cases {
+      expect run_command("fill --max {arguments}") == CommandResult { stdout: "{message}\n" }
+    }
+  })
+}
+
+test "fill --max never prints a part of an amount" with scenarios {
+  with_tool(() => {
+    for slot in [`{n}`, `{n:ablative}`] {
+      expect run_command("fill --max 15 t 'Дүн: {slot} их' n=5,000,000₮")
+        == CommandResult { stdout: "Дүн: …\n" }
+      expect run_command("fill --max 16 t 'Дүн: {slot} их' n=5,000,000₮")
+        == CommandResult { stdout: "Дүн: 5,000,000₮…\n" }
+    }
+  })
+}
+
+test "fill --max reports a missing entry, even in what it would cut off" with scenarios {
+  with_tool(() => {
+    expect run_command(`fill --max 3 t 'Сайн уу {a:directive}' a=20`) == CommandResult {
+      exit_code: 1,
+      stderr: "endings: the tables have no directive ending for the class o\n",
+    }
+  })
+}
+
+test "--max takes any whole number from 1, and nothing else" with scenarios {
+  with_tool(() => {
+    for given in ["3", "+3", "003"] {
+      expect run_command("fill t text --max={given}") == CommandResult { stdout: "te…\n" }
+    }
+
+    expect run_command("fill --max {"9".repeat(40)} t text") == CommandResult { stdout: "text\n" }
+    for given in ["0", "00", "-1", "", "+", "++3", "1.5", "7.0", "1,000", " 3", "0x3", "x", "٣"] {
+      expect run_command("fill --max '{given}' t text")
+        == refused("--max must be a whole number, 1 or more")
+    }
+
+    expect run_command("fill t text --max")
+      == refused("--max needs a value after it: N (see --help)")
+    expect run_command("fill --max 2 --max 70 t text")
+      == refused("--max was given twice (see --help)")
+  })
+}
+
+test "compare doesn't take --max" with scenarios {
+  with_tool(() => {
+    expect run_compare([`limit,{amount:ablative} их`], "20\n").exit_code == 0
+    expect run_command("compare --max 70 t templates.csv amounts.txt")
+      == refused("unknown option --max (see --help)")
+  })
+}

@@ -1,5 +1,5 @@
 #!/usr/bin/env python3
-"""Runs the built program, $PROGRAM, on many messages and on one very long amount."""
+"""Runs the built program, $PROGRAM, on many messages and on very long amounts."""
 
 import os
 import re
@@ -41,3 +41,17 @@ long_unit = "төг" * 300_000
 run = compare([f"{long_unit} {long_amount}"])
 assert run.returncode == 1, run.stderr
 assert f"no word for the unit {long_unit}: 1 message" in run.stdout
+
+
+def fill(limit, template, value):
+    command = [os.environ["PROGRAM"], "fill", "--max", str(limit), TABLES, template, f"n={value}"]
+    return subprocess.run(command, capture_output=True, encoding="utf-8", check=True).stdout
+
+
+# An argument can't be much longer than this amount. The message has 12 million characters.
+amount = long_amount[-120_000:]
+template, part = "{n:ablative} " * 100, f"{amount}-оос "
+assert fill(100 * len(part), template, amount) == part * 100 + "\n"
+assert fill(99 * len(part) + len(amount) + 1, template, amount) == part * 99 + amount + "…\n"
+assert fill(99 * len(part) + len(amount), template, amount) == part * 99 + "…\n"
+assert fill(70, template, amount) == "…\n"
