@@ -124,6 +124,11 @@ fn parse_values(arguments: [Text]) -> Map<Text, Text> {
 
 // A number that's too large for a Size becomes the largest one, which every message fits too.
 fn parse_limit(given: Str) -> Limit {
+  claim succeeds == (parsed_int(given) is some(written) and written >= 1)
+  claim if succeeds {
+    parsed_int(given) is some(written) and result == min(written, Size.largest())
+  }
+
   number = given.trim_prefix("+").bytes.parse_size_clamped()
   if number is some(limit) and limit >= 1 { return limit }
   fail bad_input("--max must be a whole number, 1 or more")

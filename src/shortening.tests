@@ -1,6 +1,6 @@
 import ./drawn { DrawnAmount }
 import ./samples { grammar_of, units_csv, words_csv }
-import ./templates { Incomplete, NoValue }
+import ./templates { NoValue }
 
 fn fill(source: Str, values: [(Text, Text)], limit: Limit) -> Text {
   fill_within(Template.parse(source), Map.of_pairs(values), grammar_of(), limit)

@@ -121,7 +121,7 @@ pub data Incomplete { missing: List<Missing> }
 
 // What a piece has to become. An amount is just as it was written, and then come a hyphen and the
 // ending that the tables give for it.
-spec fn Piece.becomes(self, values: Map<Text, Text>, grammar: Grammar, part: [u8]) -> Bool {
+pub spec fn Piece.becomes(self, values: Map<Text, Text>, grammar: Grammar, part: [u8]) -> Bool {
   match self {
     :text(text) => part == text.bytes
     :value(name) => values.get(name) is some(value) and part == value.bytes
@@ -228,6 +228,13 @@ pub fn Template.fill(self, values: Map<Text, Text>, grammar: Grammar) -> Text {
         and texts.size == @pieces.size
         and every at, piece in @pieces { piece.becomes(values, grammar, texts[at]) }
     }
+  }
+
+  // It fails just when its pieces do, and names the same missing entries.
+  claim succeeds == (@fill_pieces(values, grammar) succeeds)
+  claim every needed: Incomplete {
+    (fails Incomplete(named) and named == needed)
+      == (@fill_pieces(values, grammar) fails Incomplete(found) and found == needed)
   }
 
   @fill_pieces(values, grammar).join("")
