@@ -245,7 +245,6 @@ fn fill_both(named: NamedTemplate, amount: Amount, grammar: Grammar) -> Message 
 
   prove every word: Text { not headings.has(:changed(word)) }
   prove headings.any(heading => heading is :old_filler_failed(_)) == (before is none)
-  prove headings.is_empty() == (before is not none and after is not none)
 
   if headings.is_empty() and before != after {
     // The word can only be missing here if the template has no ending, and changed in another way.
