@@ -16,6 +16,19 @@ Fill one message:
     $ tmp/main fill sample/tables '{low:ablative} {high:ablative}' 'low=$20' high=20%
     $20-аас 20%-иас
 
+Shorten it to fit a text message, with `--max N`:
+
+    $ tmp/main fill --max 24 sample/tables '{name}, {n:ablative} их дүн оруулна уу.' name=Бат n=20,000₮
+    Бат, 20,000₮-өөс их дүн…
+    $ tmp/main fill --max 10 sample/tables '{name}, {n:ablative} их дүн оруулна уу.' name=Бат n=20,000₮
+    Бат, …
+
+N is a whole number, 1 or more, and counts Unicode code points, without the line break that's printed
+after the message. A message that fits is unchanged. A longer one keeps as much of its start as it
+can, and ends in …. **It's never cut inside an amount,** since 20,0… would misstate 20,000₮. An amount
+that doesn't fit is left out whole, with its sign and its unit. Shortening isn't a failure, and
+`compare` doesn't take the option.
+
 Fill each template with each amount, through both versions:
 
     $ tmp/main compare sample/tables sample/templates.csv sample/amounts.txt
@@ -72,6 +85,9 @@ All files, and `fill`'s template and values, are UTF-8. The tables are CSV files
 - -0 isn't 0, so an exception for 0 doesn't cover -0.00. An exception for zero's word covers both.
 - The smallest example is the one whose number is nearest to zero, so 5 comes before -5,000. Units
   aren't converted, so $5 and 5k tie.
+- `--max` keeps a slot's value whole if that value is an amount, whether or not it takes an ending.
+  All else may be cut anywhere: an ending, figures in the template's own text, and a value that isn't
+  an amount, such as 2027-01-08 or "5,000 төг.".
 - The traditional script isn't supported: a word or an ending with its vowel separator (U+180E) is
   refused.
 
@@ -88,10 +104,15 @@ Proved, for any tables and for amounts of any length:
 - **No ending is guessed.** An amount gets an ending exactly when the tables have its word and a row
   that applies, and that ending is the most specific row's. Reading the CSV files into the tables is
   only tested.
-- **Amounts aren't altered.** What `fill` prints is the template's text in order, with each value
-  exactly as the command line gave it, and a hyphen and its ending after each amount that takes one.
+- **Amounts aren't altered.** Unless it's shortened, what `fill` prints is the template's text in
+  order, with each value exactly as the command line gave it, and a hyphen and its ending after each
+  amount that takes one.
   In `compare`, each line of the amounts file that isn't blank gives one amount, which both fillers
   get as it was written, less the spaces around it.
+- **`--max N` is kept to, and cuts no amount.** No printed message has more than N code points, and
+  one that fits is the same as without the option. A longer one becomes the longest start of it that
+  leaves room for the … and has all or none of each slot's amount. Shortening never makes filling
+  fail, and hides no missing entry.
 - **Missing entries are named.** A template is filled exactly when each slot has its value and the
   tables cover each amount. If only the tables fall short, the filler names each entry that it needs,
   once, and no other. A missing word hides whether its class lacks an ending too. Printing those names
