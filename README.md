@@ -25,9 +25,10 @@ Shorten it to fit a text message, with `--max N`:
 
 N is a whole number, 1 or more, and counts Unicode code points, without the line break that's printed
 after the message. A message that fits is unchanged. A longer one keeps as much of its start as it
-can, and ends in …. **It's never cut inside an amount,** since 20,0… would misstate 20,000₮. An amount
-that doesn't fit is left out whole, with its sign and its unit. Shortening isn't a failure, and
-`compare` doesn't take the option.
+can, and ends in …. **A slot's value is never cut if it's an amount and nothing else,** since 20,0…
+would misstate 20,000₮. If it doesn't fit, it's left out whole, with its sign and its unit. **Other
+figures can be cut,** as Limits says below. Shortening isn't a failure, and `compare` doesn't take the
+option.
 
 Fill each template with each amount, through both versions:
 
@@ -87,48 +88,45 @@ All files, and `fill`'s template and values, are UTF-8. The tables are CSV files
   aren't converted, so $5 and 5k tie.
 - `--max` keeps a slot's value whole if that value is an amount, whether or not it takes an ending.
   All else may be cut anywhere: an ending, figures in the template's own text, and a value that isn't
-  an amount, such as 2027-01-08 or "5,000 төг.".
+  an amount, such as 2027-01-08, "5,000 төг." or "5,000 " with a stray space. A word or a unit in the
+  template's text can be cut off too, so `{a} сая` with 5 may become 5….
 - The traditional script isn't supported: a word or an ending with its vowel separator (U+180E) is
   refused.
 
 ## What's proved, and what's tested
 Proved, for any tables and for amounts of any length:
-- **The ending follows the last spoken word.** The word that's looked up for a plain number is the
-  one that saying it aloud ends in. Two amounts that end in the same word, a unit's or a number's,
-  get the same ending in a case, or both get none, unless one is a plain number listed as an
-  exception. src/speech.stet defines how a number is said. That it's how Mongolian says it is for a
-  translator to confirm.
+- **The ending follows the last spoken word.** For a plain number, that's the word that saying it
+  aloud ends in. src/speech.stet defines how a number is said, and a translator has yet to confirm it.
+- **The same word gets the same ending.** If the tables give two amounts the same last word, spelled
+  exactly alike, they get the same ending in a case, or both get none. Only a plain number that's
+  listed as an exception can differ.
 - **An amount with a unit never gets its ending from its number.** Its unit is all of its letters,
-  currency signs and %. It gets the ending of that unit's word, or a missing entry is named. Which
-  characters count as letters and currency signs is only tested, on every character.
+  currency signs and %. It gets the ending of that unit's word, or a missing entry is named.
 - **No ending is guessed.** An amount gets an ending exactly when the tables have its word and a row
-  that applies, and that ending is the most specific row's. Reading the CSV files into the tables is
-  only tested.
-- **Amounts aren't altered.** Unless it's shortened, what `fill` prints is the template's text in
-  order, with each value exactly as the command line gave it, and a hyphen and its ending after each
-  amount that takes one.
-  In `compare`, each line of the amounts file that isn't blank gives one amount, which both fillers
-  get as it was written, less the spaces around it.
-- **`--max N` is kept to, and cuts no amount.** No printed message has more than N code points, and
-  one that fits is the same as without the option. A longer one becomes the longest start of it that
-  leaves room for the … and has all or none of each slot's amount. Shortening never makes filling
-  fail, and hides no missing entry.
-- **Missing entries are named.** A template is filled exactly when each slot has its value and the
-  tables cover each amount. If only the tables fall short, the filler names each entry that it needs,
-  once, and no other. A missing word hides whether its class lacks an ending too. Printing those names
-  is only tested.
+  that applies. If several rows apply, the most specific one wins.
+- **Amounts aren't altered.** Unless it's shortened, `fill` prints the template's text with each value
+  exactly as it was given, and adds a hyphen and an ending where a slot asks for one. `compare` gives
+  both fillers each amount as its line has it, less the spaces around it.
+- **`--max N` is kept to.** No printed message has more than N code points, and one that fits is the
+  same as without the option. Shortening never makes filling fail, and hides no missing entry.
+- **`--max` never cuts a value that's read as an amount.** Short of that, it keeps as much of the
+  message's start as fits before the …. Other figures aren't protected, as Limits says.
+- **Missing entries are named.** A template is filled exactly when each slot has a valid value and the
+  tables cover each amount. If only the tables fall short, each entry that's needed is named once, and
+  no other is. Where a word is missing, an ending that it needs is only named once the word is added.
 - **`compare` counts every message.** Each amount goes in each template, and each message is in just
   one of the three totals. A message is counted under a word exactly when the two versions fill it
-  differently and the tables give that word for its amount. One that can't be compared is counted
-  under each entry that it lacks, and under the old filler's error if there was one. This holds
-  whatever text or error the old filler gives. Turning its other answers into errors is only tested.
+  differently and its amount ends in that word. One that can't be compared is counted under each entry
+  that it lacks, and under the old filler's error if there was one.
 - **Each example is the smallest.** It's one of its group's messages, and none of those has a number
-  nearer to zero, by exact arithmetic. Which of two that tie is shown is only tested.
+  nearer to zero, by exact arithmetic.
 
-The proofs of `compare` stop at the groups and the totals. The report's text and order are only
-tested, against a plain model on generated amounts and tables with gaps.
-
-Also only tested: which templates, formatted amounts and table cells are accepted, including where a
-unit or a sign may stand; refusing an argument that isn't UTF-8; reading the rows of the templates
-file; what `compare` puts in a slot with no ending; the error messages and exit codes; and all of the
-Python.
+Only tested:
+- **Which values are read as amounts.** It's proved only that plain digits, such as 20000, always are.
+  So it rests on tests that 20,000₮ is read as one, and therefore that `--max` keeps it whole.
+- **Reading the rest of the input:** the CSV files, which templates and table cells are accepted,
+  which characters are letters and currency signs, and refusing an argument that isn't UTF-8.
+- **The report's text and order,** including which of two equal examples is shown, and what `compare`
+  puts in a slot with no ending. The proofs stop at the groups and the totals.
+- **Error messages and exit codes,** including printing the names of missing entries.
+- **All of the Python,** including treating an answer that isn't text as the old filler's error.
