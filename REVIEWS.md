@@ -39,3 +39,51 @@ worst is first.
    $20-оос, and `'{a:ablative}{c}' c=₮ a=20` prints 20-оос₮. The owner has settled that an ending
    depends on its own slot alone. But these are the very messages that are refused when the sign is in
    the template's text. Should a sign that touches from another slot be refused too?
+
+## 2027-01-08, at ebfbdc3
+**No bug found.** This review looked where the one above didn't. T is sample/tables again.
+
+### What was tried
+- Names that look like amounts, amounts spread over slots, templates that look like options, and
+  points and commas in amounts and in exceptions.
+- What a spreadsheet or a hand edit leaves in a CSV file: unnamed columns, blank rows, 1E+12, swapped
+  columns and ditto marks.
+- NUL, byte order marks, line separators and private-use characters on their way through Python.
+- The order of 3,000 groups, nearly all tied, against a stable sort.
+- 24 runs at once, a run paused for 35 s while its amounts were replaced, and signals to the command
+  and to its Python process. None gave a wrong or partial report.
+- The program moved, linked, found on the PATH or without main.foreign, and with PYTHONPATH,
+  PYTHONHOME or the locale set against it.
+- 200,000 exceptions, 20,000 units or 100,000 groups (each under a second), a template of 200 MB
+  (6 s), and 1,000 templates with 2,000 amounts (10 s).
+
+### For the owner to decide
+These are in addition to the four above. README.md or NOTES.md allows each. The worst is first, and
+the first four exit with 0 and no warning.
+
+1. **`--max` drops a whole name if it ends in a number.** Any run of letters can be a unit, so
+   "Номин 24", GS25 and Бат99 are read as amounts.
+   `fill --max 20 T 'Төлбөр: {shop}' 'shop=Номинсупермаркет 24'` prints "Төлбөр: …", which has 9
+   characters. Without the 24, it prints "Төлбөр: Номинсуперм…". Should letters before a number count
+   as a unit here only if units.csv lists them?
+2. **Points between thousands give another number's ending.** `fill T '{a:ablative}' a=20.000` prints
+   20.000-оос, where 20,000 gets -аас. The owner has settled that for amounts, but it holds in the
+   tables too: the row `2.000,ablative,наас` in exceptions.csv gives 2-наас, and leaves 2,000 as it
+   was. Should an exception for a number with just three zeros after its point be refused?
+3. **Two ditto marks in a column of notes hide a row.** With the three lines below as exceptions.csv,
+   `fill T '{a:dative}' a=2` prints 2-д, and not 2-т. As CSV, the last line is part of the note above
+   it. Should a table's cell that has a line break be refused?
+
+       for,case,ending,note
+       тэг,dative,т,"
+       хоёр,dative,т,"
+
+4. **A message with an emoji can still cost a second part.** `--max` counts code points, as the ticket
+   asks, but a text message holds 70 UTF-16 units, and 🏦 takes two. With a template of 🏦, a space
+   and 80 letters, `--max 70` prints 71 units. Should it count those units instead?
+5. **`compare` can't compare an amount that ends in ₮ or %,** since the stand-in filler fails on it.
+   20₮ and 1,000₮ give "0 changed, 0 unchanged, 2 not compared", and exit code 1. Most of a bank's
+   messages would be like that. Does the team's own filler fail there too?
+
+Two harmless files are refused, with exit code 2: a table with a row of just commas above its header,
+and a list of amounts in which one is followed by a no-break space.
