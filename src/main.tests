@@ -418,3 +418,25 @@ test "compare doesn't take --max" with scenarios {
       == refused("unknown option --max (see --help)")
   })
 }
+
+test "fill --max never prints a part of a number that isn't a slot's amount" with scenarios {
+  card = `'{name} танаа, таны картын нэг өдрийн гүйлгээний дээд хязгаар 5,000,000₮ боллоо.'`
+  balance = `'Үлдэгдэл {a}.{b} сая төгрөг' a=5 b=25`
+  cases: List<(Text, Text)> = [
+    ("14 t 'Хязгаар 5,000,000₮ байна'", "Хязгаар …"),
+    (
+      "70 t {card} name=Мөнх-Эрдэнэ",
+      "Мөнх-Эрдэнэ танаа, таны картын нэг өдрийн гүйлгээний дээд хязгаар …",
+    ),
+    (`15 t 'Үлдэгдэл {a} байна' 'a=5,000,000 төг.'`, "Үлдэгдэл …"),
+    (`11 t 'Үлдэгдэл {a} сая төгрөг' a=5`, "Үлдэгдэл …"),
+    ("17 t {balance}", "Үлдэгдэл …"),
+    ("18 t {balance}", "Үлдэгдэл 5.25 сая…"),
+  ]
+
+  with_tool(() => {
+    for (arguments, message) in cases {
+      expect run_command("fill --max {arguments}") == CommandResult { stdout: "{message}\n" }
+    }
+  })
+}

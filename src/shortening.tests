@@ -33,9 +33,35 @@ test "an ending is cut like any word" {
   expect fill(`{n:ablative} их`, [("n", "20₮")], 7) == "20₮-өө…"
 }
 
-test "figures that aren't a slot's amount are cut like any text" {
-  expect fill("Утас 1800-1888", [], 8) == "Утас 18…"
-  expect fill(`{day}`, [("day", "2027-01-08")], 7) == "2027-0…"
+test "a number in any text is kept whole or left out whole" {
+  number = each(
+    "1800-1888",
+    "2027-01-08",
+    "5,000.50",
+    "1 2x3🏦4",
+    "5₮",
+    "5 сая",
+    "5\u{a0}%",
+    "5\u{202f}US$",
+  )
+  source = each("Дүн: {number}. их", `Дүн: {n} их`)
+  values: List<(Text, Text)> = [("n", "{number}.")]
+  length = number.char_count()
+  expect fill(source, values, each(6..6 + length)) == "Дүн: …"
+  expect fill(source, values, 6 + length) == "Дүн: {number}…"
+}
+
+test "a number takes in one character between digits, and one word after one space" {
+  expect fill("5, 6 их", [], 3) == "5,…"
+  expect fill("5ab6 их", [], 4) == "5ab…"
+  expect fill("5 зуун мянга", [], 7) == "5 зуун…"
+  expect fill(each("5  сая", "5\nсая", "5\u{2009}сая", "5-аас"), [], 2) == "5…"
+  expect fill("᠑᠒᠓᠔", [], 3) == "᠑᠒…"
+}
+
+test "numbers and amounts that overlap are left out together" {
+  expect fill(`Дүн: 5 {n} их`, [("n", "$20")], each(6..11)) == "Дүн: …"
+  expect fill(`Дүн: {n} сая.`, [("n", "-$20")], each(6..14)) == "Дүн: …"
 }
 
 test "a slot that would be cut off still needs its value and its entries" {
