@@ -4,6 +4,7 @@ part proofs/shortening
 
 import ./amounts { Amount }
 import ./grammar { Grammar }
+import ./numbers { splits_number }
 import ./templates { Incomplete, Piece, Template }
 
 // The most characters that a message may have, counted in code points.
@@ -84,15 +85,18 @@ pub fn fill_within(
     fails Incomplete(named) and named == needed
   }
 
-  // A longer message becomes the longest start of it that fits and splits no amount, and then ….
-  claim if template.fill_pieces(values, grammar) returns parts
-      and parts.join("").char_count() > limit {
+  // A longer message becomes the longest start of it that fits and splits no number or amount, and
+  // then ….
+  claim if template.fill(values, grammar) returns message and message.char_count() > limit {
     succeeds
+      and template.fill_pieces(values, grammar) returns parts
       and result.strip_suffix("…") is some(kept)
-      and parts.join("").starts_with(kept)
+      and message.starts_with(kept)
+      and not splits_number(message.char_list(), kept.char_count())
       and not splits_amount(parts, template.pieces, values, kept.char_count())
       and every longer in kept.char_count() + 1..limit {
-        splits_amount(parts, template.pieces, values, longer)
+        splits_number(message.char_list(), longer)
+          or splits_amount(parts, template.pieces, values, longer)
       }
   }
 

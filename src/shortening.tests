@@ -1,6 +1,7 @@
 import ./drawn { DrawnAmount }
 import ./samples { grammar_of, units_csv, words_csv }
 import ./templates { NoValue }
+import ./units { is_unit_char }
 
 fn fill(source: Str, values: [(Text, Text)], limit: Limit) -> Text {
   fill_within(Template.parse(source), Map.of_pairs(values), grammar_of(), limit)
@@ -72,12 +73,18 @@ test "a slot that would be cut off still needs its value and its entries" {
 table Words | source: Str | printed: Str {
   letters   | "их ө"      | "их ө"
   figures   | "100"       | "100"
+  digit     | "7"         | "7"
+  point     | "."         | "."
+  space     | " "         | " "
+  no_break  | "\u{a0}"    | "\u{a0}"
+  sign      | "x%x"       | "x%x"
   open      | `{{`        | `{`
   line_end  | "\r\n"      | "\r\n"
   emoji     | "🏦"        | "🏦"
   ellipsis  | "…"         | "…"
   name      | `{name}`    | "Бат-Эрдэнэ"
   nothing   | `{nothing}` | ""
+  price     | `{price}`   | "5,000 төг."
 }
 
 type Drawn = words(Words) | amount(DrawnAmount, takes_ending: Bool)
@@ -91,34 +98,56 @@ fn full_grammar() -> Grammar {
   )
 }
 
-// The model cuts the message into amounts and single characters, and tries every run of those.
+// Where each number starts and ends. It reads from the left, and takes all that it can.
+fn number_spans(chars: [Char]) -> List<(Int, Int)> {
+  padded = chars + ['.', '.']
+  var spans = List<(Int, Int)>(), end = 0
+  for start, char in chars {
+    if start < end or not char.is_digit() { continue }
+    end = start + 1
+    while padded[end].is_digit() or padded[end + 1].is_digit() { end += 1 }
+    if padded[end] is ' ' | '\u{a0}' | '\u{202f}' and is_unit_char(padded[end + 1]) { end += 1 }
+    while is_unit_char(padded[end]) { end += 1 }
+    spans.push((start, end))
+  }
+
+  spans
+}
+
+// The model lists where the amounts and the numbers are, and tries every cut that's outside them.
 test "every limit agrees with a plain model" (drawn: FewDrawn) {
   grammar = full_grammar()
-  var values = Map<Text, Text>(), source = "", unbroken = List<Text>()
+  var values = Map<Text, Text>(), source = "", message = "", spans = List<(Int, Int)>()
   values["name"] = "Бат-Эрдэнэ"
   values["nothing"] = ""
+  values["price"] = "5,000 төг."
   for at, item in drawn {
     match item {
       :words(words) => {
         source.add(words.source)
-        for char in words.printed.chars { unbroken.push("{char}") }
+        message.add(words.printed)
       }
       :amount(amount, takes_ending) => {
-        values["n{at}"] = amount.written()
+        written = amount.written()
+        values["n{at}"] = written
         source.add(if takes_ending { "\{n{at}:dative}" } else { "\{n{at}}" })
-        unbroken.push(amount.written())
+        spans.push((message.char_count(), message.char_count() + written.char_count()))
+        message.add(written)
         if takes_ending {
-          ending = grammar.ending(Amount.parse(amount.written()), "dative")
-          for char in "-{ending}".chars { unbroken.push("{char}") }
+          message.add("-{grammar.ending(Amount.parse(written), "dative")}")
         }
       }
     }
   }
 
   template = Template.parse(source)
-  message = unbroken.join("")
-  candidates = List.filled_by(unbroken.size, count => unbroken[..count].join("") + "…") + [message]
-  for limit in 1..message.char_list().size + 3 {
+  length = message.char_count()
+  spans.append(number_spans(message.char_list()))
+  cuts = List
+    .filled_by(length, cut => cut)
+    .filter(cut => not spans.any(((start, end)) => start < cut < end))
+  candidates = cuts.map(cut => "{message.first_chars(cut)}…") + [message]
+  for limit in 1..length + 3 {
     expect fill_within(template, values, grammar, limit)
       == candidates.last_where(candidate => candidate.char_list().size <= limit)
   }
