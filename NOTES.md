@@ -1,11 +1,6 @@
 # Notes
 
 ## Open questions
-- **Is it right that `--max` leaves out an amount that it can't keep whole?** The ticket says to keep
-  as much of the start as fits, but that would print 5,000,000₮ as 5,000…, against rule 4. We keep
-  the rule and cut before the amount, so such a message is shorter than N.
-- **Should `--max` keep other figures whole too?** It protects only a slot's value that is an amount.
-  Figures in the template's own text, or in a value such as "5,000 төг.", are cut like any text.
 - **The team's own filler and the translator's tables weren't supplied.** legacy/filler.py is written
   from the spec's description, and no translator has checked the tables in sample/.
 
@@ -22,6 +17,7 @@
 7. The example shown for a word is its smallest: its number is nearest to zero, whatever its unit.
 8. With `--max N`, no printed message is longer than N characters.
 9. A message that fits is the same with `--max` as without it.
+10. A shortened message has all of a number or none of it, wherever its digits came from.
 
 ## Other rules
 - In `compare`, every slot that takes an ending gets the same amount, so that a message has one word

@@ -96,7 +96,9 @@ fn is_digits(text: Str) -> Bool {
   not text.is_empty() and text.bytes.all(byte => byte.is_digit())
 }
 
-const spaces: List<Text> = [" ", "\u{a0}", "\u{202f}"]
+// The spaces that may group thousands, or stand between a number and its unit.
+pub const space_chars: List<Char> = [' ', '\u{a0}', '\u{202f}']
+const spaces: List<Text> = space_chars.map(char => "{char}")
 const separators: List<Text> = [","] + spaces
 
 // Groups must have three digits, so that a decimal comma, as in 1,5, isn't misread.

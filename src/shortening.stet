@@ -1,10 +1,10 @@
-// Shortens a message to fit a text message. It's never cut inside an amount, since 5,000… would be
-// read as another amount than 5,000,000.
+// Shortens a message to fit a text message. It's never cut inside a number or an amount, since
+// 5,000… would be read as another sum than 5,000,000.
 part proofs/shortening
 
 import ./amounts { Amount }
 import ./grammar { Grammar }
-import ./numbers { splits_number }
+import ./numbers { number_splits, splits_number }
 import ./templates { Incomplete, Piece, Template }
 
 // The most characters that a message may have, counted in code points.
@@ -32,39 +32,42 @@ fn leading_amount(piece: Piece, values: Map<Text, Text>) -> Text? {
   written
 }
 
-// Returns as much of the start as fits in `room` characters, with all of an amount or none of it.
-fn start_within(parts: [Text], pieces: [Piece], values: Map<Text, Text>, room: Int) -> Text {
-  proved require room >= 0 and parts.size == pieces.size
-  proved require every at, part in parts {
-    value_of(pieces[at], values).char_count() <= part.char_count()
-  }
+// Says for each cut, from 0 to `last` characters, whether it would split a slot's amount.
+fn amount_splits(
+  parts: [Text],
+  pieces: [Piece],
+  values: Map<Text, Text>,
+  last: Size,
+) -> List<Bool> {
+  proved require parts.size == pieces.size
+  claim result.size == last + 1
+  claim every cut, is_split in result { is_split == splits_amount(parts, pieces, values, cut) }
 
-  claim parts.join("").starts_with(result) and result.char_count() <= room
-  claim not splits_amount(parts, pieces, values, result.char_count())
-  claim every longer in result.char_count() + 1..=min(room, parts.join("").char_count()) {
-    splits_amount(parts, pieces, values, longer)
-  }
-
-  var kept = "", left = room
+  var splits = List.filled(last + 1, false), start = 0
   for at, part in parts {
-    invariant kept == parts[..at].join("") and left == room - kept.char_count() and left >= 0
-    invariant every done in 0..at {
-      parts[..done].join("").char_count() + parts[done].char_count() <= kept.char_count()
+    invariant start == parts[..at].join("").char_count() and splits.size == last + 1
+    invariant every cut, is_split in splits {
+      is_split == splits_amount(parts[..at], pieces, values, cut)
     }
 
-    length = part.char_count()
-    if length > left {
-      proof parts_are_in_order(parts, at)
-      is_in_amount =
-        leading_amount(pieces[at], values) is some(amount) and amount.char_count() > left
-      return if is_in_amount { kept } else { kept + part.first_chars(left) }
+    proof parts_are_in_order(parts, at)
+    if start >= last { break }
+    if leading_amount(pieces[at], values) is some(amount) {
+      spec earlier = splits
+      for cut in start + 1..min(start + amount.char_count(), last + 1) {
+        invariant splits.size == last + 1
+        invariant every other, is_split in splits {
+          is_split == (earlier[other] or start < other < cut)
+        }
+
+        splits[cut] = true
+      }
     }
 
-    kept.add(part)
-    left -= length
+    start += part.char_count()
   }
 
-  kept
+  splits
 }
 
 pub fn fill_within(
@@ -101,8 +104,12 @@ pub fn fill_within(
   }
 
   parts = template.fill_pieces(values, grammar)
-  proof values_are_in_parts(parts, template.pieces, values, grammar)
   message = parts.join("")
   if message.char_count() <= limit { return message }
-  start_within(parts, template.pieces, values, limit - 1) + "…"
+
+  var length = limit - 1
+  in_number = number_splits(message, length)
+  in_amount = amount_splits(parts, template.pieces, values, length)
+  while in_number[length] or in_amount[length] { length -= 1 }
+  message.first_chars(length) + "…"
 }

@@ -18,7 +18,7 @@ test "a message is shortened only if it has too many code points" {
 
 test "an amount that doesn't fit is left out whole, with its sign and its unit" {
   written = each("20", "5,000,000", "-1 000.20", "20₮", "20 %", "-$20", "$ -20")
-  source = each(`Дүн: {n:ablative} их`, `Дүн: {n} их`)
+  source = each(`Дүн: {n:ablative} их`, `Дүн: {n}, их`)
   length = written.char_count()
   expect fill(source, [("n", written)], each(6..6 + length)) == "Дүн: …"
   expect fill(source, [("n", written)], 6 + length) == "Дүн: {written}…"
