@@ -85,6 +85,27 @@ test "both commands refuse a sign that touches a slot with an ending" with scena
   })
 }
 
+test "fill refuses a sign that touches once the message is filled" with scenarios {
+  advice = "touches a slot that takes an ending. Put it in the value"
+  with_tool(() => {
+    expect run_command(`fill t '{c}{a:ablative}' 'c=$' a=20`) == refused("$ {advice}")
+    expect run_command(`fill t '{a:ablative}{c}' c=₮ a=20`) == refused("₮ {advice}")
+    expect run_command(`fill t '{c}{sign}{a:ablative}' 'c=$' sign= a=20`) == refused("$ {advice}")
+    expect run_command(`fill t '{a:ablative}{gap}%' gap= a=20`) == refused("% {advice}")
+
+    // That comes before a missing entry, and before shortening.
+    expect run_command(`fill t '{a:directive} {c}{a:dative}' 'c=$' a=20`) == refused("$ {advice}")
+    expect run_command(`fill --max 3 t 'Сайн уу {a:dative}{c}' c=₮ a=20`) == refused("₮ {advice}")
+  })
+}
+
+test "compare takes a template whose sign would touch across an empty value" with scenarios {
+  with_tool(() => {
+    run = run_compare([`a,${gap}{n:ablative}`], "20")
+    expect run.exit_code == 0 and run.stdout.ends_with("new: $\{gap}20-оос\n")
+  })
+}
+
 test "fill refuses a name that isn't UTF-8, and doesn't print another in its place" with scenarios {
   name = system.decode_file_name([0xc1, 0xe0, 0xf2])  // Бат, in Windows-1251
   with_tool(() => {

@@ -39,7 +39,13 @@ test "a sign may stand anywhere else" {
   expect fill(`${a}₮ {a}% {a:dative}`, values) == "$20₮ 20% 20-д"
   expect fill(`$ {a:dative} ₮`, values) == "$ 20-д ₮"
   expect fill(`${{{a:dative}}}%`, values) == `${20-д}%`
-  expect fill(`{b}{a:dative} №{a:dative} k{a:dative}`, values) == "$20-д №20-д k20-д"
+  expect fill(`{b}{a} №{a:dative} k{a:dative}`, values) == "$20 №20-д k20-д"
+}
+
+test "a sign may touch if it's part of another slot's amount" {
+  values: List<(Text, Text)> = [("a", "20"), ("b", "5₮"), ("c", "€5"), ("d", "$5"), ("e", "")]
+  expect fill(`{b}{e}{a:dative}{c}`, values) == "5₮20-д€5"
+  expect fill(`{a:dative}{d:dative}`, values) == "20-д$5-т"
 }
 
 test "a slot needs a value, and an ending needs an amount" {
