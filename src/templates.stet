@@ -156,6 +156,44 @@ pub spec fn Piece.needs(self, values: Map<Text, Text>, grammar: Grammar, entry: 
   }
 }
 
+// Whether a piece adds nothing to the message.
+spec fn Piece.is_blank(self, values: Map<Text, Text>) -> Bool {
+  match self {
+    :text(text) => text.is_empty()
+    :value(name) => values.get(name) == ""
+    :inflected(_, _) => false
+  }
+}
+
+// What a piece adds to the message, unless that's a slot's amount.
+spec fn Piece.loose_text(self, values: Map<Text, Text>) -> Str {
+  match self {
+    :text(text) => text
+    :value(name) => if values.get(name) is some(value) and Amount.parse(value) fails {
+      value
+    } else {
+      ""
+    }
+    :inflected(_, _) => ""
+  }
+}
+
+// Whether the filled message has a currency sign or % that belongs to no slot's amount, and touches
+// a slot that takes an ending.
+spec fn has_stray_sign(pieces: [Piece], values: Map<Text, Text>) -> Bool {
+  any right in 0..pieces.size {
+    any left in 0..right {
+      (every between in left + 1..right { pieces[between].is_blank(values) })
+        and ((pieces[right] is :inflected(_, _)
+            and pieces[left].loose_text(values).chars.last() is some(before)
+            and is_unit_sign(before))
+          or (pieces[left] is :inflected(_, _)
+            and pieces[right].loose_text(values).chars.first() is some(after)
+            and is_unit_sign(after)))
+    }
+  }
+}
+
 fn Piece.fill(self, values: Map<Text, Text>, grammar: Grammar) -> Text {
   claim if succeeds { @becomes(values, grammar, result) }
   claim succeeds == (@has_value(values) and @is_covered(values, grammar))
@@ -183,6 +221,8 @@ pub fn Template.fill_pieces(self, values: Map<Text, Text>, grammar: Grammar) -> 
     result.size == @pieces.size
       and every at, piece in @pieces { piece.becomes(values, grammar, result[at]) }
   }
+
+  claim if succeeds { not has_stray_sign(@pieces, values) }
 
   // It's filled whenever each slot has its value, and the tables cover each amount.
   claim succeeds == every piece in @pieces {

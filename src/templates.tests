@@ -90,3 +90,36 @@ test "a well-formed template is never refused" (parts: List<Part>) {
   expect fill(parts.map(part => part.source).join(""), [("n", "05")])
     == parts.map(part => part.filled).join("")
 }
+
+// A shape has < or > for an edge that is a sign and no amount's, and E for a slot with an ending.
+table Neighbor | source: Str    | shape: Str {
+  with_ending  | `{n:dative}`   | "E"
+  with_unit    | `{usd:dative}` | "E"
+  empty        | `{empty}`      | ""
+  text         | " "            | "."
+  sign         | "%"            | "<>"
+  sign_value   | `{sign}`       | "<>"
+  sign_first   | `{first}`      | "<."
+  sign_last    | `{last}`       | ".>"
+  dollars      | `{usd}`        | "."
+  tugriks      | `{mnt}`        | "."
+}
+
+test "a message is refused just when a stray sign would touch a slot with an ending" {
+  values: List<(Text, Text)> = [
+    ("n", "5"),
+    ("empty", ""),
+    ("sign", "€"),
+    ("first", "₮/сар"),
+    ("last", "1,5₮"),
+    ("usd", "$5"),
+    ("mnt", "5₮"),
+  ]
+  row = [each(Neighbor.all), each(Neighbor.all), each(Neighbor.all), each(Neighbor.all)]
+  (source, shape) = (row.map(item => item.source).join(""), row.map(item => item.shape).join(""))
+  if shape.contains(">E") or shape.contains("E<") {
+    expect fill(source, values) fails InvalidTemplate.touching_sign(_)
+  } else {
+    _ = fill(source, values)
+  }
+}
