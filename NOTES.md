@@ -18,6 +18,8 @@
 8. With `--max N`, no printed message is longer than N characters.
 9. A message that fits is the same with `--max` as without it.
 10. A shortened message has all of a number or none of it, wherever its digits came from.
+11. No message is printed in which a currency sign or % that belongs to no slot's amount touches a
+    slot with an ending.
 
 ## Other rules
 - In `compare`, every slot that takes an ending gets the same amount, so that a message has one word
@@ -47,8 +49,9 @@
   characters U+10FE80 to U+10FEFF.
 - A template with an unmatched brace is refused, though the old filler would print the brace. So are
   two templates with one name, and two values for one slot. A value that no slot uses is ignored.
-- A template is refused if a currency sign or % in its text touches a slot that takes an ending. The
-  error shows the first such sign.
+- The error for a sign that touches a slot with an ending shows the first such sign in the template's
+  own text, or else the first in the filled message. A value that's absent, or should be an amount and
+  isn't, is reported before a sign that touches only once the message is filled.
 - The report shows a line break or a tab in a message as \n, \r or \t.
 - A message is filled in full before it's shortened, so a missing entry or a bad value is reported
   even if its slot would have been cut off.

@@ -190,6 +190,7 @@ fn cut_unit(written: Str) -> (Text, Str?) {
 pub fn Amount.parse(written: Str) -> Amount {
   claim if succeeds { result.written == written }
   claim if not written.is_empty() and only_digits(written) { succeeds }
+  claim if written.is_empty() { fails }
 
   (plain, unit) = cut_unit(written)
   if unit is some(text) and not is_unit(text) { fail NotAnAmount { written } }

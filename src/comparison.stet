@@ -217,7 +217,7 @@ fn fill_both(named: NamedTemplate, amount: Amount, grammar: Grammar) -> Message 
   }
 
   after: Text? = named.template.fill(values, grammar) catch e {
-    Incomplete(incomplete) = e else panic("every slot has a value, and the amount was parsed")
+    Incomplete(incomplete) = e else panic("every slot has the amount, or its name in braces")
     spec earlier = headings
     for at, entry in incomplete.missing {
       invariant every heading: Heading {

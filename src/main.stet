@@ -163,6 +163,7 @@ fn fill(options: Fill) {
         exit_code: exit_incomplete,
         reasons: incomplete.missing.map(entry => "the tables have {entry}"),
       }
+      templates.InvalidTemplate(reason) => bad_input("{reason}")
       templates.NoValue(reason) => bad_input("{reason}")
       amounts.NotAnAmount(reason) => bad_input("{reason}")
     }
