@@ -150,6 +150,23 @@ test "tables that are absent or wrong are refused" with scenarios {
   })
 }
 
+test "both commands refuse an ending that has a translator's doubt in it" with scenarios {
+  doubt = each("аас/ээс", "N/A", "аас?")
+  reason = "exceptions.csv: line 3: ending must be made of letters"
+  with_tool(() => {
+    write_file("t/exceptions.csv", "for,case,ending\nдоллар,dative,т\nхорь,ablative,{doubt}\n")
+    expect run_command(`fill t '{a:ablative}' a=20`) == refused(reason)
+    expect run_compare([`a,{a:ablative}`], "20") == refused(reason)
+  })
+}
+
+test "a placeholder that's made of letters is taken for an ending" with scenarios {
+  with_tool(() => {
+    write_file("t/exceptions.csv", "for,case,ending\nхорь,ablative,TODO\n")
+    expect run_command(`fill t '{a:ablative}' a=20`) == CommandResult { stdout: "20-TODO\n" }
+  })
+}
+
 test "units.csv may be absent, but not unreadable" with scenarios {
   files: [(Str, [u8])] = [
     ("t/words.csv", samples.words_csv),
