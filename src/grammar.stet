@@ -1,5 +1,16 @@
 // Chooses the ending for an amount, from what the translator supplied and nothing else.
+import unicode
 import ./amounts { Amount, Number, Numeral, last_spoken }
+
+fn is_mark(char: Char) -> Bool {
+  unicode.category(char) is :nonspacing_mark | :spacing_mark | :enclosing_mark
+}
+
+// Whether a text is letters, of any script, and the combining marks that follow them.
+pub fn is_letters(text: Str) -> Bool {
+  first = text.chars.first() else return false
+  unicode.is_letter(first) and text.chars.all(char => unicode.is_letter(char) or is_mark(char))
+}
 
 pub data Word { text: Text, class: Text }
 
@@ -166,6 +177,7 @@ pub fn Grammar.ending(self, amount: Amount, case: Text) -> Text {
   claim succeeds == @covers(amount, case)
   claim if fails Missing(entry) { @lacks(amount, case, entry) }
   claim if succeeds { @gives(amount, case, result) }
+  claim if succeeds { is_letters(result) }
 
   // Nothing is guessed: the translator wrote this very ending, for this case.
   claim if succeeds {

@@ -212,6 +212,15 @@ test "no figure of any kind ever follows an amount" {
   }
 }
 
+test "after its first letter, an ending may have every letter and mark, and nothing else" {
+  allowed = chars_with(["Letter", "Mark"]).map(char => "{char}").join("")
+  expect ending_from("тав", "д{allowed}") == "д{allowed}"
+  for char in chars_with(["Punctuation", "Symbol", "Number", "Separator", "Cc", "Cf"])
+      + ['\u{378}', '\u{e000}'] {
+    expect ending_from("тав", "д{char}") is none and ending_from("тав", "д{char}д") is none
+  }
+}
+
 test "a word that can't be seen is as blank as an empty one" {
   for char in chars_with(["White_Space", "Default_Ignorable_Code_Point"]) {
     expect ending_from("{char}", "д") is none
