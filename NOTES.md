@@ -20,6 +20,7 @@
 10. A shortened message has all of a number or none of it, wherever its digits came from.
 11. No message is printed in which a currency sign or % that belongs to no slot's amount touches a
     slot with an ending.
+12. Every printed ending is made of letters, and the combining marks that follow them.
 
 ## Other rules
 - In `compare`, every slot that takes an ending gets the same amount, so that a message has one word
@@ -34,9 +35,7 @@
   But -1 isn't 1, -0 isn't 0, and 1.50 isn't 1.5, since they're spoken differently.
 - The tables are refused as a whole for a blank or invisible cell, a repeated entry, a word with two
   classes across words.csv and units.csv, or an exception whose word or case is in no other table.
-  So they are for an ending that doesn't begin with a letter, such as ? or -аас, or that has a space
-  or any figure, such as 5 or ². A placeholder made of letters, such as TODO, is taken for an ending,
-  so leave that row out.
+  So they are for an ending that begins with an invisible letter, such as U+3164.
 - The tables are refused too for a cell of the unit column that isn't a unit, and for a number with a
   unit in words.csv or exceptions.csv. A listed word that looks like one, such as w5, is still a word.
 - A units.csv that's there but can't be read is bad input, and isn't taken for an absent one.

@@ -6,11 +6,17 @@ fn is_mark(char: Char) -> Bool {
   unicode.category(char) is :nonspacing_mark | :spacing_mark | :enclosing_mark
 }
 
-// Whether a text is letters, of any script, and the combining marks that follow them.
-pub fn is_letters(text: Str) -> Bool {
+// Whether a text is letters, of any script, and the combining marks that follow them. A few letters
+// are invisible, and it can't begin with one of those.
+fn is_letters(text: Str) -> Bool {
   first = text.chars.first() else return false
-  unicode.is_letter(first) and text.chars.all(char => unicode.is_letter(char) or is_mark(char))
+  unicode.is_letter(first)
+    and not unicode.is_default_ignorable(first)
+    and text.chars.all(char => unicode.is_letter(char) or is_mark(char))
 }
+
+// An ending's hyphen is added when a message is filled.
+pub type Ending = Text where is_letters(it), "must be made of letters"
 
 pub data Word { text: Text, class: Text }
 
@@ -20,8 +26,8 @@ pub type Subject = word(Text) | number(Number)
 pub type Grammar {
   pub readonly words: Map<Numeral, Word> = Map(),
   pub readonly units: Map<Text, Word> = Map(),
-  pub readonly endings: Map<(Text, Text), Text> = Map(),        // by vowel class and case
-  pub readonly exceptions: Map<(Subject, Text), Text> = Map(),  // by subject and case
+  pub readonly endings: Map<(Text, Text), Ending> = Map(),        // by vowel class and case
+  pub readonly exceptions: Map<(Subject, Text), Ending> = Map(),  // by subject and case
 }
   // Numerals and units may share a word, as 1000 and k do, but it has one class.
   claim every _, a in @words {
@@ -83,7 +89,7 @@ pub fn Grammar.add_unit(edit self, unit: Text, word: Word) {
   @units[unit] = word
 }
 
-pub fn Grammar.add_ending(edit self, class: Text, case: Text, ending: Text) {
+pub fn Grammar.add_ending(edit self, class: Text, case: Text, ending: Ending) {
   claim if succeeds {
     SpecMap.of(@endings) == SpecMap.of(old @endings).with_entry((class, case), ending)
   }
@@ -95,7 +101,7 @@ pub fn Grammar.add_ending(edit self, class: Text, case: Text, ending: Text) {
 }
 
 // Add the words, the units and the endings first.
-pub fn Grammar.add_exception(edit self, subject: Subject, case: Text, ending: Text) {
+pub fn Grammar.add_exception(edit self, subject: Subject, case: Text, ending: Ending) {
   claim if succeeds {
     SpecMap.of(@exceptions) == SpecMap.of(old @exceptions).with_entry((subject, case), ending)
   }

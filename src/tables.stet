@@ -2,7 +2,7 @@
 import csv
 import unicode
 import ./amounts { Amount, Number, Numeral }
-import ./grammar { Grammar, Refusal, Subject, Word }
+import ./grammar { Ending, Grammar, Refusal, Subject, Word }
 import ./sheets { InvalidRow, Sheet }
 import ./units { is_unit }
 
@@ -11,24 +11,7 @@ fn is_one_word(text: Str) -> Bool {
     and text.chars.all(char => unicode.is_printable(char) and not char.is_space())
 }
 
-fn is_figure(char: Char) -> Bool {
-  unicode.category(char) is :decimal_number | :letter_number | :other_number
-}
-
-// An ending begins with a letter: its hyphen is added when a message is filled, and a cell such as
-// "?" stands for a missing entry. A figure would read as part of the amount.
-fn is_ending(text: Str) -> Bool {
-  first = text.chars.first() else return false
-  unicode.is_letter(first)
-    and not unicode.is_default_ignorable(first)
-    and is_one_word(text)
-    and not text.chars.any(is_figure)
-}
-
 type Name = Text where is_one_word(it), "must be one word"
-
-type Ending = Text
-  where is_ending(it), "must be one word that begins with a letter and has no digit"
 
 // A few letters are invisible, and a cell of those is as blank as an empty one.
 type Unit = Text
