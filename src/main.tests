@@ -167,6 +167,15 @@ test "a placeholder that's made of letters is taken for an ending" with scenario
   })
 }
 
+test "both commands refuse two words that differ only in capitals" with scenarios {
+  reason = "units.csv: line 5: Доллар differs only in capital and small letters from доллар, in an earlier row"
+  with_tool(() => {
+    write_file("t/units.csv", samples.units_csv + "USD,Доллар,a\n")
+    expect run_command(`fill t '{a:dative}' a=1USD`) == refused(reason)
+    expect run_compare([`a,{a:dative}`], "USD1") == refused(reason)
+  })
+}
+
 test "units.csv may be absent, but not unreadable" with scenarios {
   files: [(Str, [u8])] = [
     ("t/words.csv", samples.words_csv),

@@ -144,6 +144,12 @@ test "a word has one class across the tables" {
     == "units.csv: line 5: an earlier row gives this word another class"
 }
 
+test "units that differ in capitals are distinct, and so are words with look-alike letters" {
+  grammar = grammar_of(units: units_csv + "k,мянга,a\nK,кельвин,e\nMNT,тѳгрѳг,o\n")
+  expect ["5k", "5K", "5₮", "5MNT"].map(n => grammar.ending_for(n, "ablative"))
+    == ["аас", "ээс", "өөс", "оос"]
+}
+
 test "an exception may name a unit's word, but not the unit" {
   expect verdict(exceptions: "for,case,ending\nдоллар,dative,т\n") == "accepted"
   expect verdict(exceptions: "for,case,ending\n{each("$", "евро")},dative,т\n")
