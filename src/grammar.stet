@@ -207,11 +207,12 @@ pub fn Grammar.ending(self, amount: Amount, case: Text) -> Text {
 }
 
 // Amounts that end in the same spoken word, a unit's or a number's, get the same ending, or both
-// get none, unless one of them is a plain number that's listed as an exception.
+// get none, unless one of them is a plain number that's listed as an exception. Capitals don't make
+// it another word.
 pub proof fn same_word_same_ending(grammar: Grammar, a: Amount, b: Amount, case: Text) {
   require grammar.word_for(a) is some(word_a)
     and grammar.word_for(b) is some(word_b)
-    and word_a.text == word_b.text
+    and unicode.equals_no_case(word_a.text, word_b.text)
   require not grammar.singles_out(a, case), not grammar.singles_out(b, case)
 
   claim grammar.covers(a, case) == grammar.covers(b, case)

@@ -240,3 +240,26 @@ test "any letter of Mongolian's three scripts can begin a word or an ending, and
     }
   }
 }
+
+test "two rows of either table can't spell a word with different capitals, in any script" {
+  (class, layout) = (each("a", "o"), each(0..=2))
+  for pair in unicode.case_pairs().chunks(2) {
+    [earlier, later] = pair.map(code => "ү{Char.of(u32(code)) else panic("it's a letter")}г")
+      else panic("it's a pair")
+    (words, units) = match layout {
+      0 => ("1,{earlier},a\n2,нэг,e\n3,{later},{class}\n", "")
+      1 => ("1,{earlier},a\n2,нэг,e\n", "k,{later},{class}\n")
+      else => ("", "k,{earlier},a\n%,хувь,a\nM,{later},{class}\n")
+    }
+
+    expect verdict(
+      "number,word,class\n{words}",
+      "class,case,ending\n",
+      "for,case,ending\n",
+      "unit,word,class\n{units}",
+    )
+      .ends_with(
+        "{later} differs only in capital and small letters from {earlier}, in an earlier row"
+      )
+  }
+}
