@@ -21,6 +21,7 @@
 11. No message is printed in which a currency sign or % that belongs to no slot's amount touches a
     slot with an ending.
 12. Every printed ending is made of letters, and the combining marks that follow them.
+13. Words that differ only in capitals never get different endings.
 
 ## Other rules
 - In `compare`, every slot that takes an ending gets the same amount, so that a message has one word
@@ -36,6 +37,8 @@
 - The tables are refused as a whole for a blank or invisible cell, a repeated entry, a word with two
   classes across words.csv and units.csv, or an exception whose word or case is in no other table.
   So they are for an ending that begins with an invisible letter, such as U+3164.
+- In telling whether two words differ only in capitals, a letter matches one letter, by Unicode's
+  simple case folding. So ß and SS are different, and so are й and и with a combining breve.
 - The tables are refused too for a cell of the unit column that isn't a unit, and for a number with a
   unit in words.csv or exceptions.csv. A listed word that looks like one, such as w5, is still a word.
 - A units.csv that's there but can't be read is bad input, and isn't taken for an absent one.

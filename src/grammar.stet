@@ -26,26 +26,39 @@ pub type Subject = word(Text) | number(Number)
 pub type Grammar {
   pub readonly words: Map<Numeral, Word> = Map(),
   pub readonly units: Map<Text, Word> = Map(),
-  pub readonly endings: Map<(Text, Text), Ending> = Map(),        // by vowel class and case
+  pub readonly endings: Map<(Text, Text), Ending> = Map(),  // by vowel class and case
   pub readonly exceptions: Map<(Subject, Text), Ending> = Map(),  // by subject and case
+  by_folded_text: Map<Text, Word> = Map(),  // the words of both tables, whatever their capitals
 }
-  // Numerals and units may share a word, as 1000 and k do, but it has one class.
-  claim every _, a in @words {
-    every _, b in @words { a.text != b.text or a.class == b.class }
-  }
+  // Numerals and units may share a word, as 1000 and k do, but it has one class and one spelling.
+  claim every _, word in @words { word.is_indexed_in(@by_folded_text) }
+  claim every _, word in @units { word.is_indexed_in(@by_folded_text) }
 
-  claim every _, a in @units {
-    (every _, b in @words { a.text != b.text or a.class == b.class })
-      and every _, b in @units { a.text != b.text or a.class == b.class }
-  }
+spec fn Word.is_indexed_in(self, index: Map<Text, Word>) -> Bool {
+  any key, listed in index { key == unicode.folded(@text) and listed == self }
+}
 
 // Why an entry can't be added. An exception that could never apply is probably misspelled, and
 // ignoring it would give the regular ending without a warning.
-pub table Refusal | message: Str {
-  repeated        | "an earlier row already has this entry"
-  second_class    | "an earlier row gives this word another class"
-  unknown_word    | "the exception is for a word that isn't among the number words or the units' words"
-  unknown_case    | "the exception is for a case that no class has an ending for"
+pub type Refusal =
+  | repeated
+  | second_class
+  | second_spelling(earlier: Text, later: Text)
+  | unknown_word
+  | unknown_case
+
+Refusal is Shown {
+  fn text(self) -> Text {
+    match self {
+      :repeated => "an earlier row already has this entry"
+      :second_class => "an earlier row gives this word another class"
+      :second_spelling(earlier, later) =>
+        "{later} differs only in capital and small letters from {earlier}, in an earlier row"
+      :unknown_word =>
+        "the exception is for a word that isn't among the number words or the units' words"
+      :unknown_case => "the exception is for a case that no class has an ending for"
+    }
+  }
 }
 
 // There are no built-in entries. Each of the methods below adds the one that it's given.
@@ -60,9 +73,11 @@ pub fn Grammar.has_word(self, text: Str) -> Bool {
   @words.any((_, word) => word.text == text) or @units.any((_, word) => word.text == text)
 }
 
-fn Grammar.has_another_class_for(self, word: Word) -> Bool {
-  @words.any((_, other) => other.text == word.text and other.class != word.class)
-    or @units.any((_, other) => other.text == word.text and other.class != word.class)
+// An exception names one spelling, so it would miss the same word with other capitals.
+fn Grammar.index_word(edit self, word: Word) {
+  listed = @by_folded_text.get_or_insert(unicode.fold_simple(word.text), word)
+  if listed.text != word.text { fail Refusal.second_spelling(listed.text, word.text) }
+  if listed.class != word.class { fail Refusal.second_class }
 }
 
 pub fn Grammar.add_word(edit self, numeral: Numeral, word: Word) {
@@ -70,10 +85,10 @@ pub fn Grammar.add_word(edit self, numeral: Numeral, word: Word) {
     SpecMap.of(@words) == SpecMap.of(old @words).with_entry(numeral, word)
   }
 
-  claim identical(self, Grammar { ..old self, words: @words })
+  claim identical(self, Grammar { ..old self, words: @words, by_folded_text: @by_folded_text })
 
   if @words.has(numeral) { fail Refusal.repeated }
-  if @has_another_class_for(word) { fail Refusal.second_class }
+  @index_word(word)
   @words[numeral] = word
 }
 
@@ -82,10 +97,10 @@ pub fn Grammar.add_unit(edit self, unit: Text, word: Word) {
     SpecMap.of(@units) == SpecMap.of(old @units).with_entry(unit, word)
   }
 
-  claim identical(self, Grammar { ..old self, units: @units })
+  claim identical(self, Grammar { ..old self, units: @units, by_folded_text: @by_folded_text })
 
   if @units.has(unit) { fail Refusal.repeated }
-  if @has_another_class_for(word) { fail Refusal.second_class }
+  @index_word(word)
   @units[unit] = word
 }
 

@@ -78,4 +78,4 @@ pub fn read_grammar(words: Sheet, endings: Sheet, exceptions: Sheet, units: Shee
   grammar
 }
 
-fn refuse(refusal: Refusal) { fail InvalidRow { reason: refusal.message } }
+fn refuse(refusal: Refusal) { fail InvalidRow { reason: "{refusal}" } }
