@@ -487,3 +487,20 @@ test "fill --max never prints a part of a number that isn't a slot's amount" wit
     }
   })
 }
+
+test "fill --max doesn't take a name that ends in a number for an amount" with scenarios {
+  shop = `t 'Төлбөр: {shop}' 'shop=Номинсупермаркет 24'`
+  with_tool(() => {
+    expect run_command("fill --max 20 {shop}") == CommandResult { stdout: "Төлбөр: Номинсуперм…\n" }
+
+    // Its number is still kept whole.
+    expect run_command("fill --max 27 {shop}00")
+      == CommandResult { stdout: "Төлбөр: Номинсупермаркет …\n" }
+
+    // Outside shortening, it's still an amount with a unit that isn't listed.
+    expect run_command(`fill --max 20 t '{shop:dative}' 'shop=Номин 24'`) == CommandResult {
+      exit_code: 1,
+      stderr: "endings: the tables have no word for the unit Номин\n",
+    }
+  })
+}
