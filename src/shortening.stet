@@ -2,6 +2,7 @@
 // 5,000… would be read as another sum than 5,000,000.
 part proofs/shortening
 
+import unicode
 import ./amounts { Amount }
 import ./grammar { Grammar }
 import ./numbers { number_splits, splits_number }
@@ -15,11 +16,27 @@ spec fn value_of(piece: Piece, values: Map<Text, Text>) -> Str {
   if piece is :value(name) | :inflected(name, _) { values.get(name) else "" } else { "" }
 }
 
+// A name such as Номин 24 reads as an amount, whose unit is in front, has a letter and isn't
+// listed.
+fn is_name(amount: Amount, grammar: Grammar) -> Bool {
+  unit = amount.unit else return false
+  amount.written.bytes.last() is some('0'..='9')
+    and unit.chars.any(unicode.is_letter)
+    and not grammar.units.has(unit)
+}
+
 // Whether a message that's cut after this many characters has some of an amount, and not all of it.
-spec fn splits_amount(parts: [Text], pieces: [Piece], values: Map<Text, Text>, cut: Int) -> Bool {
+spec fn splits_amount(
+  parts: [Text],
+  pieces: [Piece],
+  values: Map<Text, Text>,
+  grammar: Grammar,
+  cut: Int,
+) -> Bool {
   any at in 0..min(parts.size, pieces.size) {
     0 < cut - parts[..at].join("").char_count() < value_of(pieces[at], values).char_count()
-      and Amount.parse(value_of(pieces[at], values)) succeeds
+      and Amount.parse(value_of(pieces[at], values)) returns amount
+      and not is_name(amount, grammar)
   }
 }
 
@@ -37,17 +54,20 @@ fn amount_splits(
   parts: [Text],
   pieces: [Piece],
   values: Map<Text, Text>,
+  grammar: Grammar,
   last: Size,
 ) -> List<Bool> {
   proved require parts.size == pieces.size
   claim result.size == last + 1
-  claim every cut, is_split in result { is_split == splits_amount(parts, pieces, values, cut) }
+  claim every cut, is_split in result {
+    is_split == splits_amount(parts, pieces, values, grammar, cut)
+  }
 
   var splits = List.filled(last + 1, false), start = 0
   for at, part in parts {
     invariant start == parts[..at].join("").char_count() and splits.size == last + 1
     invariant every cut, is_split in splits {
-      is_split == splits_amount(parts[..at], pieces, values, cut)
+      is_split == splits_amount(parts[..at], pieces, values, grammar, cut)
     }
 
     proof parts_are_in_order(parts, at)
@@ -96,10 +116,10 @@ pub fn fill_within(
       and result.strip_suffix("…") is some(kept)
       and message.starts_with(kept)
       and not splits_number(message.char_list(), kept.char_count())
-      and not splits_amount(parts, template.pieces, values, kept.char_count())
+      and not splits_amount(parts, template.pieces, values, grammar, kept.char_count())
       and every longer in kept.char_count() + 1..limit {
         splits_number(message.char_list(), longer)
-          or splits_amount(parts, template.pieces, values, longer)
+          or splits_amount(parts, template.pieces, values, grammar, longer)
       }
   }
 
@@ -109,7 +129,7 @@ pub fn fill_within(
 
   var length = limit - 1
   in_number = number_splits(message, length)
-  in_amount = amount_splits(parts, template.pieces, values, length)
+  in_amount = amount_splits(parts, template.pieces, values, grammar, length)
   while in_number[length] or in_amount[length] { length -= 1 }
   message.first_chars(length) + "…"
 }

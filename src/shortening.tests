@@ -1,4 +1,4 @@
-import ./drawn { DrawnAmount }
+import ./drawn { DrawnAmount, DrawnUnit, Gap, Place }
 import ./samples { grammar_of, units_csv, words_csv }
 import ./templates { NoValue }
 import ./units { is_unit_char }
@@ -87,7 +87,20 @@ table Words | source: Str | printed: Str {
   price     | `{price}`   | "5,000 төг."
 }
 
-type Drawn = words(Words) | amount(DrawnAmount, takes_ending: Bool)
+// Units that the tables don't list.
+table Unlisted | text: Str | has_letter: Bool {
+  shop         | "Номин"   | true
+  lowercase    | "usd"     | true
+  mixed        | "$US"     | true
+  yen          | "¥"       | false
+  signs        | "%%"      | false
+}
+
+type Drawn =
+  | words(Words)
+  | amount(DrawnAmount, takes_ending: Bool)
+  | unlisted(DrawnAmount, Unlisted, Place, Gap)
+
 type FewDrawn = List<Drawn> where it.size <= 8
 
 // With these rows, every amount that can be drawn has an ending.
@@ -136,6 +149,18 @@ test "every limit agrees with a plain model" (drawn: FewDrawn) {
         if takes_ending {
           message.add("-{grammar.ending(Amount.parse(written), "dative")}")
         }
+      }
+      :unlisted(amount, unit, place, gap) => {
+        with_unit = DrawnUnit { unit: :euro, place, gap }
+        written = DrawnAmount { ..amount, with_unit }.written().replace("€", unit.text)
+        values["n{at}"] = written
+        source.add("(\{n{at}})")  // The brackets keep a sign away from any slot with an ending.
+        start = message.char_count() + 1
+        if place == :after_digits or not unit.has_letter {
+          spans.push((start, start + written.char_count()))
+        }
+
+        message.add("({written})")
       }
     }
   }
