@@ -11,7 +11,8 @@
 3. An amount with a unit never gets its ending from its number. If the unit's entry is missing, that's
    reported.
 4. An amount is printed exactly as given, unit and all, and its digits are never altered. So a
-   shortened message has all of an amount or none of it.
+   shortened message has all of an amount or none of it. For shortening alone, a value isn't an amount
+   if its unit is in front, has a letter and isn't in units.csv.
 5. A missing table entry is reported and never guessed.
 6. Every message that changes is counted under its spoken word, and no other message is.
 7. The example shown for a word is its smallest: its number is nearest to zero, whatever its unit.

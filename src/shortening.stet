@@ -42,11 +42,11 @@ spec fn splits_amount(
 
 // The amount that a piece's part of the message begins with. A slot needn't take an ending to
 // hold one.
-fn leading_amount(piece: Piece, values: Map<Text, Text>) -> Text? {
+fn leading_amount(piece: Piece, values: Map<Text, Text>, grammar: Grammar) -> Text? {
   (:value(name) | :inflected(name, _)) = piece else return none
   written = try values.get(name)
-  _ = Amount.parse(written) catch _ { return none }
-  written
+  amount = Amount.parse(written) catch _ { return none }
+  if is_name(amount, grammar) { none } else { written }
 }
 
 // Says for each cut, from 0 to `last` characters, whether it would split a slot's amount.
@@ -72,7 +72,7 @@ fn amount_splits(
 
     proof parts_are_in_order(parts, at)
     if start >= last { break }
-    if leading_amount(pieces[at], values) is some(amount) {
+    if leading_amount(pieces[at], values, grammar) is some(amount) {
       spec earlier = splits
       for cut in start + 1..min(start + amount.char_count(), last + 1) {
         invariant splits.size == last + 1
