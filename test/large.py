@@ -55,3 +55,10 @@ assert fill(100 * len(part), template, amount) == part * 100 + "\n"
 assert fill(99 * len(part) + len(amount) + 1, template, amount) == part * 99 + amount + "…\n"
 assert fill(99 * len(part) + len(amount), template, amount) == part * 99 + "…\n"
 assert fill(70, template, amount) == "…\n"
+
+# These slots make one number of 12 million digits, and then one with a word of 6 million letters.
+assert fill(100 * len(amount), "ө " + "{n}" * 100, amount) == "ө …\n"
+assert fill(6_000_000, "ө 5 " + "{n}" * 100, "ө" * 60_000) == "ө …\n"
+
+# Each number runs into the next slot's amount, so no cut is left but the first.
+assert fill(119_999, "{n} " * 30_000 + ".", "$55") == "…\n"
