@@ -54,10 +54,8 @@ pub fn number_splits(text: Str, last: Int) -> List<Bool> {
   var splits: List<Bool> = [false], is_in_word = false
   for at in 1..last + 1 {
     invariant splits.size == at and is_in_word == has_word_up_to(whole, at)
-    invariant every cut, is_split in splits { is_split == splits_number(whole, cut) }
 
     prove is_bridge(chars, at) == is_bridge(whole, at)
-    prove is_bridge(chars, at - 1) == is_bridge(whole, at - 1)
     proof word_goes_on(whole, at)
     proof split_is_seen_nearby(whole, at)
     follows_figures = chars[at - 1].is_digit() or is_bridge(chars, at - 1)

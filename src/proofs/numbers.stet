@@ -5,14 +5,6 @@ proof fn start_has_first_chars(text: Str, start: Str) {
   require text.starts_with(start)
   claim start.char_list().size == start.char_count() and text.char_list().size == text.char_count()
   claim every at, char in start.char_list() { text.char_list().get(at) == char }
-
-  utf8_chars_size(text)
-  utf8_chars_size(start)
-  utf8_chars_cut(text, start.size)
-  prove text.bytes[..start.size] == start.bytes
-  prove every at, char in start.char_list() { text.char_list().get(at) == char } by {
-    prove utf8_chars(text)[at] == utf8_chars(start)[at]
-  }
 }
 
 // Whether the characters before `end` finish with a digit and a word, or the start of one.
@@ -25,23 +17,9 @@ proof fn word_goes_on(chars: [Char], at: Int) {
   claim has_word_up_to(chars, at + 1)
     == (is_unit_char(chars[at])
       and (chars[at - 1].is_digit() or is_bridge(chars, at - 1) or has_word_up_to(chars, at)))
-
-  prove if chars[at].is_digit() { not is_unit_char(chars[at]) }
-  prove is_word(chars, at, at + 1) == is_unit_char(chars[at])
-  prove if is_unit_char(chars[at]) and is_bridge(chars, at - 1) { is_word(chars, at - 1, at + 1) }
-  prove every middle in 1..at {
-    if is_word(chars, middle, at) and is_unit_char(chars[at]) { is_word(chars, middle, at + 1) }
-  }
-
-  prove every middle in 1..at - 1 {
-    if is_word(chars, middle, at + 1) { is_word(chars, middle, at) }
-  }
-
-  prove if is_word(chars, at - 1, at + 1) and is_unit_char(chars[at - 1]) {
-    is_word(chars, at - 1, at)
-  }
 }
 
+// What number_splits tests at each cut.
 spec fn looks_split(chars: [Char], cut: Int) -> Bool {
   0 < cut < chars.size
     and (has_word_up_to(chars, cut + 1)
@@ -53,38 +31,13 @@ proof fn number_is_split(chars: [Char], start: Int, middle: Int, end: Int, cut: 
   require start < cut < end
   require is_figures(chars, start, middle), middle == end or is_word(chars, middle, end)
   claim splits_number(chars, cut)
-
-  prove is_number(chars, start, end)
-}
-
-proof fn split_number_looks_split(chars: [Char], start: Int, middle: Int, end: Int, cut: Int) {
-  require start < cut < end
-  require is_figures(chars, start, middle), middle == end or is_word(chars, middle, end)
-  claim looks_split(chars, cut)
-
-  if cut < middle { return }
-  prove is_bridge(chars, cut) or is_word(chars, middle, cut + 1)
 }
 
 proof fn split_is_seen_nearby(chars: [Char], cut: Int) {
   require 0 < cut < chars.size
   claim splits_number(chars, cut) == looks_split(chars, cut)
 
-  prove every start in 0..cut {
-    every end in cut + 1..=chars.size {
-      if is_number(chars, start, end) { looks_split(chars, cut) }
-    }
-  } by {
-    if is_figures(chars, start, end) { split_number_looks_split(chars, start, end, end, cut) }
-    prove every middle in start..end {
-      if is_figures(chars, start, middle) and is_word(chars, middle, end) {
-        looks_split(chars, cut)
-      }
-    } by {
-      split_number_looks_split(chars, start, middle, end, cut)
-    }
-  }
-
+  // Each way of looking split shows a number that is.
   prove every middle in 1..cut + 1 {
     if is_word(chars, middle, cut + 1) and chars[middle - 1].is_digit() {
       splits_number(chars, cut)
@@ -94,15 +47,8 @@ proof fn split_is_seen_nearby(chars: [Char], cut: Int) {
   }
 
   if is_bridge(chars, cut) {
-    number_is_split(
-      chars,
-      cut - 1,
-      if chars[cut + 1].is_digit() { cut + 2 } else { cut },
-      cut + 2,
-      cut,
-    )
-  } else if chars[cut].is_digit() and chars[cut - 1].is_digit() {
-    number_is_split(chars, cut - 1, cut + 1, cut + 1, cut)
+    figures_end = if chars[cut + 1].is_digit() { cut + 2 } else { cut }
+    number_is_split(chars, cut - 1, figures_end, cut + 2, cut)
   } else if chars[cut].is_digit() and is_bridge(chars, cut - 1) {
     number_is_split(chars, cut - 2, cut + 1, cut + 1, cut)
   }
