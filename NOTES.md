@@ -55,6 +55,8 @@
 - The error for a sign that touches a slot with an ending shows the first such sign in the template's
   own text, or else the first in the filled message. A value that's absent, or should be an amount and
   isn't, is reported before a sign that touches only once the message is filled.
+- A value that `--max` cuts as a name, such as "$US 5", is still an amount in deciding whether its sign
+  may touch a slot with an ending.
 - The report shows a line break or a tab in a message as \n, \r or \t.
 - A message is filled in full before it's shortened, so a missing entry or a bad value is reported
   even if its slot would have been cut off.
