@@ -285,7 +285,7 @@ test "compare refuses a bad template or amount, and says where it is" with scena
     expect run_compare([" ,x"], "5") == refused("templates.csv: line 2: name can't be blank")
     expect run_compare([`a,{n`], "5")
       == refused("templates.csv: line 2: a brace has no partner. To print one, double it")
-    expect run_compare(["a,x"], "5\n\n1,5\n")
+    expect run_compare([each("a,x", `from,{n:ablative}`)], "5\n\n1,5\n")
       == refused(`amounts.txt: line 3: "1,5" isn't an amount, such as 1500 or -1,500.25`)
   })
 }
@@ -501,6 +501,106 @@ test "fill --max doesn't take a name that ends in a number for an amount" with s
     expect run_command(`fill --max 20 t '{shop:dative}' 'shop=Номин 24'`) == CommandResult {
       exit_code: 1,
       stderr: "endings: the tables have no word for the unit Номин\n",
+    }
+  })
+}
+
+test "fill follows the last spoken word of zero, a ten, a scale or a fraction" with scenarios {
+  (written, ending) = each(
+    ("0", "ээс"),
+    ("40", "өөс"),
+    ("300", "гаас"),
+    ("40,000", "аас"),
+    ("7,000,000,000", "аас"),
+    ("12.6", "гаас"),
+    ("12.60", "аас"),
+    ("1,000.00", "аас"),
+  )
+  with_tool(() => {
+    expect run_command("fill t '\{n:ablative}' n={written}")
+      == CommandResult { stdout: "{written}-{ending}\n" }
+  })
+}
+
+test "fill takes a number's exception first, then its word's, then its class's" with scenarios {
+  genitives = `{a:genitive}; {b:genitive}; {c:genitive}; {d:genitive}; {e:genitive}`
+  with_tool(() => {
+    write_file("t/exceptions.csv", "for,case,ending\nмянга,genitive,ны\n1000,genitive,ий\n")
+    expect run_command("fill t '{genitives}' a=1,000 b=+01000.00 c=-1,000 d=21,000 e=5")
+      == CommandResult { stdout: "1,000-ий; +01000.00-ий; -1,000-ны; 21,000-ны; 5-ын\n" }
+  })
+}
+
+test "fill lets another slot's amount touch a slot with an ending" with scenarios {
+  with_tool(() => {
+    expect run_command(`fill t '{a:ablative}{gap}{b} $ {a:dative}' a=20 gap= 'b=$5'`)
+      == CommandResult { stdout: "20-оос$5 $ 20-д\n" }
+  })
+}
+
+test "fill --max reports a missing word, even in what it would cut off" with scenarios {
+  with_tool(() => {
+    expect run_command(`fill --max 3 t 'Сайн уу {a:dative}' a=2,000,000,000,000,000`)
+      == CommandResult {
+        exit_code: 1,
+        stderr: "endings: the tables have no word for 1000000000000000\n",
+      }
+  })
+}
+
+test "fill --max may part a number in the text from a minus or $ in front of it" with scenarios {
+  front = each("-", "$")
+  with_tool(() => {
+    expect run_command("fill --max 8 t 'Дүн {front}5,000 байна'")
+      == CommandResult { stdout: "Дүн {front}…\n" }
+  })
+}
+
+test "compare counts a repeated amount twice, and shows the first of equal ones" with scenarios {
+  expected = """
+    10 messages: 7 changed, 3 unchanged, 0 not compared
+
+    Changed, by last spoken word:
+      арав: 3 messages (from)
+        smallest: -10 in from
+        old: \{name}:\\n-10-ээс их
+        new: \{name}:\\n-10-аас их
+      мянга: 4 messages (from, to)
+        smallest: 9000 in from
+        old: \{name}:\\n9000-ээс их
+        new: \{name}:\\n9000-аас их
+
+    """
+
+  with_tool(() => {
+    rows = ["from,\"\{name}:\n\{n:ablative} их\"", `to,{n:dative}`]
+    expect run_compare(rows, "\u{feff}10,000\r\n\r\n -10 \r\n10.0\r\n9000\r\n10.0\r\n")
+      == CommandResult { stdout: expected }
+  })
+}
+
+test "compare lists a message once under each reason, and compares the rest" with scenarios {
+  expected = """
+    2 messages: 0 changed, 1 unchanged, 1 not compared
+
+    Missing from the tables:
+      no directive ending for the class a: 1 message (toward)
+        smallest: 5 in toward
+      no privative ending for the class a: 1 message (toward)
+        smallest: 5 in toward
+
+    The old filler failed:
+      KeyError: 'directive': 1 message (toward)
+        smallest: 5 in toward
+
+    """
+
+  with_tool(() => {
+    rows = [`toward,{n:directive} {n:privative} {n:directive}`, `from,{n:ablative}`]
+    expect run_compare(rows, "5\n") == CommandResult {
+      exit_code: 1,
+      stdout: expected,
+      stderr: "endings: 1 message couldn't be compared\n",
     }
   })
 }
