@@ -12,6 +12,7 @@ import ./inputs
 import ./report
 import ./sheets { Sheet }
 import ./shortening { Limit }
+import ./stray_symbols
 import ./tables
 import ./templates { Incomplete, Template }
 
@@ -163,7 +164,7 @@ fn fill(options: Fill) {
         exit_code: exit_incomplete,
         reasons: incomplete.missing.map(entry => "the tables have {entry}"),
       }
-      templates.InvalidTemplate(reason) => bad_input("{reason}")
+      stray_symbols.StraySymbol(reason) => bad_input("{reason}")
       templates.NoValue(reason) => bad_input("{reason}")
       amounts.NotAnAmount(reason) => bad_input("{reason}")
     }

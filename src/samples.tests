@@ -2,6 +2,7 @@
 import ./grammar { Grammar }
 import ./sheets { Sheet }
 import ./tables
+import ./templates { Template }
 
 pub const words_csv: Str = embed "../sample/tables/words.csv"
 pub const endings_csv: Str = embed "../sample/tables/endings.csv"
@@ -20,4 +21,9 @@ pub fn grammar_of(
     Sheet { name: "exceptions.csv", text: exceptions },
     Sheet { name: "units.csv", text: units },
   )
+}
+
+// Fills a template by the sample tables.
+pub fn fill(source: Str, values: [(Text, Text)]) -> Text {
+  Template.parse(source).fill(Map.of_pairs(values), grammar_of())
 }

@@ -2,7 +2,7 @@
 // an amount with its ending, and a doubled brace is a brace.
 import ./amounts { Amount, NotAnAmount }
 import ./grammar { Grammar, Missing }
-import ./units { is_unit_sign }
+import ./stray_symbols { has_stray_symbol, refuse_stray_symbols }
 
 pub type Piece = text(Text) | value(name: Text) | inflected(name: Text, case: Text)
 
@@ -12,16 +12,15 @@ pub type Template { pub readonly source: Text, pub readonly pieces: List<Piece> 
   claim every piece in @pieces { piece.hides_no_syntax() }
 
   // No currency sign or % in the text touches a slot that takes an ending.
-  claim every at in 1..@pieces.size { touching_sign(@pieces[at - 1], @pieces[at]) is none }
+  claim not has_stray_symbol(@pieces, Map())
 
-pub type InvalidTemplate = unmatched_brace | invalid_slot(Text) | touching_sign(Char)
+pub type InvalidTemplate = unmatched_brace | invalid_slot(Text)
 
 InvalidTemplate is Shown {
   fn text(self) -> Text {
     match self {
       :unmatched_brace => "a brace has no partner. To print one, double it"
       :invalid_slot(slot) => "\{{slot}} isn't \{name} or \{name:case}"
-      :touching_sign(sign) => "{sign} touches a slot that takes an ending. Put it in the value"
     }
   }
 }
@@ -68,17 +67,6 @@ fn parse_slot(slot: Str) -> Piece {
   }
 }
 
-// A unit in the text wouldn't count toward the ending, and would give $20-оос or 20-оос₮.
-fn touching_sign(left: Piece, right: Piece) -> Char? {
-  char = try match (left, right) {
-    (:text(text), :inflected(_, _)) => text.char_list().last()
-    (:inflected(_, _), :text(text)) => text.char_list().first()
-    else => none
-  }
-
-  if is_unit_sign(char) { char } else { none }
-}
-
 pub fn Template.parse(source: Str) -> Template {
   claim if succeeds { result.source == source }
 
@@ -101,12 +89,7 @@ pub fn Template.parse(source: Str) -> Template {
     }
   }
 
-  for at in 1..pieces.size {
-    if touching_sign(pieces[at - 1], pieces[at]) is some(sign) {
-      fail InvalidTemplate.touching_sign(sign)
-    }
-  }
-
+  refuse_stray_symbols(pieces, Map())
   Template { source, pieces }
 }
 
@@ -156,93 +139,6 @@ pub spec fn Piece.needs(self, values: Map<Text, Text>, grammar: Grammar, entry: 
   }
 }
 
-// Whether a piece adds nothing to the message.
-spec fn Piece.is_blank(self, values: Map<Text, Text>) -> Bool {
-  match self {
-    :text(text) => text.is_empty()
-    :value(name) => values.get(name) == ""
-    :inflected(_, _) => false
-  }
-}
-
-// What a piece adds to the message, unless that's a slot's amount.
-spec fn Piece.loose_text(self, values: Map<Text, Text>) -> Str {
-  match self {
-    :text(text) => text
-    :value(name) => if values.get(name) is some(value) and Amount.parse(value) fails {
-      value
-    } else {
-      ""
-    }
-    :inflected(_, _) => ""
-  }
-}
-
-// Whether one of two pieces takes an ending, and the other's loose text faces it with a sign.
-spec fn meet_at_sign(left: Piece, right: Piece, values: Map<Text, Text>) -> Bool {
-  (right is :inflected(_, _)
-      and left.loose_text(values).char_list().last() is some(last)
-      and is_unit_sign(last))
-    or (left is :inflected(_, _)
-      and right.loose_text(values).char_list().first() is some(first)
-      and is_unit_sign(first))
-}
-
-// Whether the filled message has a currency sign or % that belongs to no slot's amount, and touches
-// a slot that takes an ending.
-spec fn has_stray_sign(pieces: [Piece], values: Map<Text, Text>) -> Bool {
-  any right in 0..pieces.size {
-    any left in 0..right {
-      meet_at_sign(pieces[left], pieces[right], values)
-        and every between in left + 1..right { pieces[between].is_blank(values) }
-    }
-  }
-}
-
-// Whether this piece has the other's loose text as its own text, and takes an ending if that does.
-spec fn Piece.stands_for(self, other: Piece, values: Map<Text, Text>) -> Bool {
-  (self is :inflected(_, _)) == (other is :inflected(_, _))
-    and other.loose_text(values) == if self is :text(text) { text } else { "" }
-}
-
-// Once it's filled in, a value that isn't an amount is just like the template's own text.
-fn Piece.as_filled(self, values: Map<Text, Text>) -> Piece {
-  claim result.stands_for(self, values) and (result == :text("")) == @is_blank(values)
-
-  :value(name) = self else return self
-  value = values.get(name) else return self
-  _ = Amount.parse(value) catch _ { return :text(value) }
-  self
-}
-
-// The first sign that touches a slot with an ending once the values are filled in.
-fn stray_sign(pieces: [Piece], values: Map<Text, Text>) -> Char? {
-  claim (result is not none) == has_stray_sign(pieces, values)
-
-  var previous = Piece.text("")
-  spec var last = -1
-  for at, piece in pieces {
-    invariant -1 <= last < at and every between in last + 1..at { pieces[between].is_blank(values) }
-    invariant if last < 0 {
-      previous == :text("")
-    } else {
-      previous.stands_for(pieces[last], values) and not pieces[last].is_blank(values)
-    }
-
-    invariant not has_stray_sign(pieces[..at], values)
-
-    filled = piece.as_filled(values)
-    if filled is :text("") { continue }
-    found = touching_sign(previous, filled)
-    prove (found is not none) == (last >= 0 and meet_at_sign(pieces[last], piece, values))
-    if found is not none { return found }
-    previous = filled
-    spec last = at
-  }
-
-  none
-}
-
 fn Piece.fill(self, values: Map<Text, Text>, grammar: Grammar) -> Text {
   claim if succeeds { @becomes(values, grammar, result) }
   claim succeeds == (@has_value(values) and @is_covered(values, grammar))
@@ -271,15 +167,17 @@ pub fn Template.fill_pieces(self, values: Map<Text, Text>, grammar: Grammar) -> 
       and every at, piece in @pieces { piece.becomes(values, grammar, result[at]) }
   }
 
-  // It's filled whenever each slot has its value, no sign strays, and the tables cover each amount.
+  // It's filled whenever each slot has its value, no symbol strays, and the tables cover each
+  // amount.
   claim succeeds
-    == (not has_stray_sign(@pieces, values) and every piece in @pieces {
+    == (not has_stray_symbol(@pieces, values) and every piece in @pieces {
       piece.has_value(values) and piece.is_covered(values, grammar)
     })
 
   // If it's only the tables that fall short, it names each entry that's needed, once, and no other.
   claim (succeeds or fails Incomplete)
-    == (not has_stray_sign(@pieces, values) and every piece in @pieces { piece.has_value(values) })
+    == (not has_stray_symbol(@pieces, values)
+      and every piece in @pieces { piece.has_value(values) })
   claim if fails Incomplete(incomplete) {
     not incomplete.missing.is_empty() and every entry: Missing {
       incomplete.missing.count(named => named == entry)
@@ -305,7 +203,7 @@ pub fn Template.fill_pieces(self, values: Map<Text, Text>, grammar: Grammar) -> 
     parts.push(piece.fill(values, grammar)) catch Missing(entry) { missing.push_unique(entry) }
   }
 
-  if stray_sign(@pieces, values) is some(sign) { fail InvalidTemplate.touching_sign(sign) }
+  refuse_stray_symbols(@pieces, values)
   if not missing.is_empty() { fail Incomplete { missing } }
   parts
 }

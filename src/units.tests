@@ -13,7 +13,7 @@ test "units are made of just the letters, the currency signs and %" {
   (letters, currency_signs) = (codes_in("L"), codes_in("Sc"))
   for code in 0..=0x10_ffff {
     char = Char.of(u32(code)) else continue
-    expect is_unit_sign(char) == (char == '%' or currency_signs.has(code))
-    expect is_unit_char(char) == (is_unit_sign(char) or letters.has(code))
+    expect is_unit_symbol(char) == (char == '%' or currency_signs.has(code))
+    expect is_unit_char(char) == (is_unit_symbol(char) or letters.has(code))
   }
 }
