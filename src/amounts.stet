@@ -209,7 +209,7 @@ fn last_numeral_of(digits: [u8]) -> Numeral {
   proof last_word_by_place(digits, at, 0)
   zeros = digits.size - 1 - at
   match zeros {
-    0 | 1 => Numeral { digit: Int(digits[at]) - '0', zeros }  // Each unit and ten has a word.
+    0 | 1 => Numeral { digit: Int(digits[at]) - '0', zeros }  // 7 and 70 each have a word.
     2 => Numeral { digit: 1, zeros }                          // 300 is "three hundred".
     else => Numeral { digit: 1, zeros: zeros - zeros % 3 }    // 30,000 is "thirty thousand".
   }

@@ -2,7 +2,7 @@ import ./drawn { DrawnAmount }
 
 fn last(written: Str) -> Text { "{Amount.parse(written).number.last_numeral()}" }
 
-test "units, tens, hundreds and each scale end in different words" {
+test "ones, tens, hundreds and each scale end in different words" {
   expect last("0") == "0" and last("7") == "7" and last("1,000,007") == "7"
   expect last("10") == "10" and last("120") == "20" and last("2,500") == "100"
   expect last("1,000") == "1000" and last("20,000") == "1000" and last("1,500,000") == "1000"

@@ -258,24 +258,24 @@ fn fill_both(named: NamedTemplate, amount: Amount, grammar: Grammar) -> Message 
 
 pub fn compare(
   named_templates: [NamedTemplate],
-  examples: [Amount],
+  all_amounts: [Amount],
   grammar: Grammar,
 ) -> Comparison {
   // There's one message for each amount in each template, and the groups and totals are of those.
   spec width = named_templates.size
-  claim result.messages.size == examples.size * width
+  claim result.messages.size == all_amounts.size * width
   claim every at, message in result.messages {
-    message.is_of(named_templates[at % width], examples[at / width], grammar)
+    message.is_of(named_templates[at % width], all_amounts[at / width], grammar)
   }
 
   claim OldFiller.fill.calls.map(call => call.result)
     == result.messages.map(message => message.before)
 
   var comparison = Comparison {}
-  for row, amount in examples {
+  for row, amount in all_amounts {
     invariant comparison.messages.size == row * width
     invariant every at, message in comparison.messages {
-      message.is_of(named_templates[at % width], examples[at / width], grammar)
+      message.is_of(named_templates[at % width], all_amounts[at / width], grammar)
     }
 
     invariant OldFiller.fill.calls.map(call => call.result)
@@ -284,7 +284,7 @@ pub fn compare(
     for column, named in named_templates {
       invariant comparison.messages.size == row * width + column
       invariant every at, message in comparison.messages {
-        message.is_of(named_templates[at % width], examples[at / width], grammar)
+        message.is_of(named_templates[at % width], all_amounts[at / width], grammar)
       }
 
       invariant OldFiller.fill.calls.map(call => call.result)

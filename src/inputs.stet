@@ -5,8 +5,8 @@ import ./comparison { NamedTemplate }
 import ./sheets { InvalidRow, Sheet }
 import ./templates { Template }
 
-type Name = Text where not it.is_blank(), "can't be blank"
-data TemplateRow { name: Name, template: Text }
+type TemplateName = Text where not it.is_blank(), "can't be blank"
+data TemplateRow { name: TemplateName, template: Text }
 TemplateRow is csv.Csv
 
 pub fn read_templates(sheet: Sheet) -> List<NamedTemplate> {

@@ -197,9 +197,9 @@ fn compare(options: Compare) {
   template_sheet = read_sheet(options.templates)
   amount_sheet = read_sheet(options.amounts)
   named_templates = inputs.read_templates(template_sheet) catch e { fail bad_input("{e}") }
-  examples = inputs.read_amounts(amount_sheet) catch e { fail bad_input("{e}") }
+  all_amounts = inputs.read_amounts(amount_sheet) catch e { fail bad_input("{e}") }
 
-  result = comparison.compare(named_templates, examples, grammar)
+  result = comparison.compare(named_templates, all_amounts, grammar)
   print(report.render(result))
   if result.not_compared > 0 {
     reason = "{result.not_compared.with_noun("message", "messages")} couldn't be compared"

@@ -76,7 +76,7 @@ test "fill refuses a bad template or value" with scenarios {
   })
 }
 
-test "both commands refuse a sign that touches a slot with an ending" with scenarios {
+test "both commands refuse a symbol that touches a slot with an ending" with scenarios {
   advice = "touches a slot that takes an ending. Put it in the value"
   with_tool(() => {
     expect run_command(`fill t '${a:dative}' a=20`) == refused("$ {advice}")
@@ -85,7 +85,7 @@ test "both commands refuse a sign that touches a slot with an ending" with scena
   })
 }
 
-test "fill refuses a sign that touches once the message is filled" with scenarios {
+test "fill refuses a symbol that touches once the message is filled" with scenarios {
   advice = "touches a slot that takes an ending. Put it in the value"
   with_tool(() => {
     expect run_command(`fill t '{c}{a:ablative}' 'c=$' a=20`) == refused("$ {advice}")
@@ -99,7 +99,7 @@ test "fill refuses a sign that touches once the message is filled" with scenario
   })
 }
 
-test "compare takes a template whose sign would touch across an empty value" with scenarios {
+test "compare takes a template whose symbol would touch across an empty value" with scenarios {
   with_tool(() => {
     run = run_compare([`a,${gap}{n:ablative}`], "20")
     expect run.exit_code == 0 and run.stdout.ends_with("new: $\{gap}20-оос\n")
@@ -115,7 +115,7 @@ test "fill refuses a name that isn't UTF-8, and doesn't print another in its pla
 }
 
 // Whole characters are drawn too, since few runs of random bytes are UTF-8.
-type Typed = byte(u8) | letter | mongolian | sign
+type Typed = byte(u8) | letter | mongolian | emoji
 
 test "fill prints the bytes that it was given, or refuses them if they aren't UTF-8" (
   typed: List<Typed>,
@@ -126,7 +126,7 @@ test "fill prints the bytes that it was given, or refuses them if they aren't UT
     :byte(byte) => if byte is 0 | '{' | '}' { [] } else { [byte] }
     :letter => copy "ө".bytes
     :mongolian => copy "ᠮ".bytes
-    :sign => copy "💳".bytes
+    :emoji => copy "💳".bytes
   })
 
   argument = system.decode_file_name(given)

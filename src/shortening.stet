@@ -5,7 +5,7 @@ part proofs/shortening
 import unicode
 import ./amounts { Amount }
 import ./grammar { Grammar }
-import ./numbers { number_splits, splits_number }
+import ./printed_numbers { printed_number_splits, splits_printed_number }
 import ./templates { Incomplete, Piece, Template }
 
 // The most characters that a message may have, counted in code points.
@@ -16,13 +16,16 @@ spec fn value_of(piece: Piece, values: Map<Text, Text>) -> Str {
   if piece is :value(name) | :inflected(name, _) { values.get(name) else "" } else { "" }
 }
 
+// An amount ends in a digit unless its unit comes last.
+fn has_unit_in_front(amount: Amount) -> Bool {
+  amount.unit is not none and amount.written.bytes.last() is some('0'..='9')
+}
+
 // A name such as Номин 24 reads as an amount, whose unit is in front, has a letter and isn't
 // listed.
-fn is_name(amount: Amount, grammar: Grammar) -> Bool {
+fn is_numbered_name(amount: Amount, grammar: Grammar) -> Bool {
   unit = amount.unit else return false
-  amount.written.bytes.last() is some('0'..='9')
-    and unit.chars.any(unicode.is_letter)
-    and not grammar.units.has(unit)
+  has_unit_in_front(amount) and unit.chars.any(unicode.is_letter) and not grammar.units.has(unit)
 }
 
 // Whether a message that's cut after this many characters has some of an amount, and not all of it.
@@ -36,7 +39,7 @@ spec fn splits_amount(
   any at in 0..min(parts.size, pieces.size) {
     0 < cut - parts[..at].join("").char_count() < value_of(pieces[at], values).char_count()
       and Amount.parse(value_of(pieces[at], values)) returns amount
-      and not is_name(amount, grammar)
+      and not is_numbered_name(amount, grammar)
   }
 }
 
@@ -46,7 +49,7 @@ fn leading_amount(piece: Piece, values: Map<Text, Text>, grammar: Grammar) -> Te
   (:value(name) | :inflected(name, _)) = piece else return none
   written = try values.get(name)
   amount = Amount.parse(written) catch _ { return none }
-  if is_name(amount, grammar) { none } else { written }
+  if is_numbered_name(amount, grammar) { none } else { written }
 }
 
 // Says for each cut, from 0 to `last` characters, whether it would split a slot's amount.
@@ -115,10 +118,10 @@ pub fn fill_within(
       and template.fill_pieces(values, grammar) returns parts
       and result.strip_suffix("…") is some(kept)
       and message.starts_with(kept)
-      and not splits_number(message.char_list(), kept.char_count())
+      and not splits_printed_number(message.char_list(), kept.char_count())
       and not splits_amount(parts, template.pieces, values, grammar, kept.char_count())
       and every longer in kept.char_count() + 1..limit {
-        splits_number(message.char_list(), longer)
+        splits_printed_number(message.char_list(), longer)
           or splits_amount(parts, template.pieces, values, grammar, longer)
       }
   }
@@ -128,7 +131,7 @@ pub fn fill_within(
   if message.char_count() <= limit { return message }
 
   var length = limit - 1
-  in_number = number_splits(message, length)
+  in_number = printed_number_splits(message, length)
   in_amount = amount_splits(parts, template.pieces, values, grammar, length)
   while in_number[length] or in_amount[length] { length -= 1 }
   message.first_chars(length) + "…"

@@ -77,7 +77,7 @@ table Words | source: Str | printed: Str {
   point     | "."         | "."
   space     | " "         | " "
   no_break  | "\u{a0}"    | "\u{a0}"
-  sign      | "x%x"       | "x%x"
+  symbol    | "x%x"       | "x%x"
   open      | `{{`        | `{`
   line_end  | "\r\n"      | "\r\n"
   emoji     | "🏦"        | "🏦"
@@ -93,7 +93,7 @@ table Unlisted | text: Str | has_letter: Bool {
   lowercase    | "usd"     | true
   mixed        | "$US"     | true
   yen          | "¥"       | false
-  signs        | "%%"      | false
+  symbols      | "%%"      | false
 }
 
 type Drawn =
@@ -154,7 +154,7 @@ test "every limit agrees with a plain model" (drawn: FewDrawn) {
         with_unit = DrawnUnit { unit: :euro, place, gap }
         written = DrawnAmount { ..amount, with_unit }.written().replace("€", unit.text)
         values["n{at}"] = written
-        source.add("(\{n{at}})")  // The brackets keep a sign away from any slot with an ending.
+        source.add("(\{n{at}})")  // The brackets keep a symbol from any slot with an ending.
         start = message.char_count() + 1
         if place == :after_digits or not unit.has_letter {
           spans.push((start, start + written.char_count()))

@@ -6,14 +6,14 @@ pub spec data Said { digit: Int, zeros: Int }
 
 // Says a number below 1,000. 345 is "three hundred forty five", and zeros are silent.
 pub spec fn say_group(group: Int) -> [Said] {
-  (hundreds, tens, units) = (group / 100, group / 10 % 10, group % 10)
+  (hundreds, tens, ones) = (group / 100, group / 10 % 10, group % 10)
   var words = List<Said>()
   if hundreds > 0 {
     words += [Said { digit: hundreds, zeros: 0 }, Said { digit: 1, zeros: 2 }]
   }
 
   if tens > 0 { words += [Said { digit: tens, zeros: 1 }] }
-  if units > 0 { words += [Said { digit: units, zeros: 0 }] }
+  if ones > 0 { words += [Said { digit: ones, zeros: 0 }] }
   words
 }
 

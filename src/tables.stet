@@ -11,16 +11,16 @@ fn is_one_word(text: Str) -> Bool {
     and text.chars.all(char => unicode.is_printable(char) and not char.is_space())
 }
 
-type Name = Text where is_one_word(it), "must be one word"
+type OneWordCell = Text where is_one_word(it), "must be one word"
 
 // A few letters are invisible, and a cell of those is as blank as an empty one.
 type Unit = Text
   where is_unit(it) and is_one_word(it), "must be made of letters, currency signs and %"
 
-data WordRow { number: Text, word: Name, class: Name }
-data UnitRow { unit: Unit, word: Name, class: Name }
-data EndingRow { class: Name, case: Name, ending: Ending }
-data ExceptionRow { subject: Text, case: Name, ending: Ending }
+data WordRow { number: Text, word: OneWordCell, class: OneWordCell }
+data UnitRow { unit: Unit, word: OneWordCell, class: OneWordCell }
+data EndingRow { class: OneWordCell, case: OneWordCell, ending: Ending }
+data ExceptionRow { subject: Text, case: OneWordCell, ending: Ending }
 
 WordRow is csv.Csv
 UnitRow is csv.Csv

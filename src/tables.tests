@@ -204,7 +204,7 @@ fn ending_from(word: Str, ending: Str) -> Text? {
   grammar.ending_for("5", "dative")
 }
 
-test "no sign, and nothing invisible, ever follows an amount's hyphen" {
+test "no punctuation or symbol, and nothing invisible, ever follows an amount's hyphen" {
   for char in chars_with([
     "Dash", "Punctuation", "Symbol", "Mark", "White_Space", "Default_Ignorable_Code_Point",
   ]) {

@@ -27,7 +27,8 @@ InvalidTemplate is Shown {
 
 const braces = ascii_set("\{}")
 
-fn is_name(text: Str) -> Bool {
+// Whether a text can be a slot's name or its case.
+fn is_identifier(text: Str) -> Bool {
   not text.is_empty()
     and not text.bytes.any(byte => byte is '{' | '}' | ':' | '=')
     and not text.chars.any(char => char.is_space())
@@ -42,8 +43,8 @@ spec fn Piece.source(self) -> [u8] {
   }
 }
 
-spec fn has_no_syntax(name: Str) -> Bool {
-  every byte in name.bytes { byte is not '{' | '}' | ':' }
+spec fn has_no_syntax(identifier: Str) -> Bool {
+  every byte in identifier.bytes { byte is not '{' | '}' | ':' }
 }
 
 // No slot is left in plain text, and no name takes in a case or another slot.
@@ -61,8 +62,8 @@ fn parse_slot(slot: Str) -> Piece {
   }
 
   match slot.cut(':') {
-    (name, none) if is_name(name) => :value(name)
-    (name, some(case)) if is_name(name) and is_name(case) => :inflected(name, case)
+    (name, none) if is_identifier(name) => :value(name)
+    (name, some(case)) if is_identifier(name) and is_identifier(case) => :inflected(name, case)
     else => fail InvalidTemplate.invalid_slot(slot)
   }
 }

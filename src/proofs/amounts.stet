@@ -51,7 +51,7 @@ proof fn last_word_by_place(digits: [u8], at: Int, scale: Int) {
   leading = value(digits[..at + 1])
   prove leading == 10 * value(digits[..at]) + digits[at] - '0'
 
-  // The digit is in the last group, as its units, its tens or its hundreds.
+  // The digit is in the last group, as its ones, its tens or its hundreds.
   if size - at == 2 { prove value(digits) == 10 * leading }
   if size - at == 3 {
     prove value(digits[..size - 1]) == 10 * leading
