@@ -193,8 +193,72 @@ spec fn Message.is_of(self, named: NamedTemplate, amount: Amount, grammar: Gramm
     and @is_headed_rightly(named.template, grammar)
 }
 
+// What one version made of a message: its text, or else a heading for each reason that it has none.
+data Attempt { text: Text? = none, failures: List<Heading> = [] }
+
+fn try_old_filler(template: Template, values: Map<Text, Text>) -> Attempt {
+  claim OldFiller.fill.calls.map(call => call.result) == [result.text]
+  claim if result.text is none {
+    result.failures is [:old_filler_failed(reason)]
+      and any OldFiller.fill failed glue.LibraryError(error) { error.message == reason }
+  } else {
+    result.failures.is_empty()
+  }
+
+  text = OldFiller.fill(template.source, values) catch e {
+    return Attempt { failures: [:old_filler_failed(e.message)] }
+  }
+
+  Attempt { text }
+}
+
+fn try_new_filler(template: Template, values: Map<Text, Text>, grammar: Grammar) -> Attempt {
+  claim if result.text is some(text) {
+    template.fill(values, grammar) returns filled and filled == text and result.failures.is_empty()
+  } else {
+    template.fill(values, grammar) fails Incomplete and not result.failures.is_empty()
+  }
+
+  // It has a heading for each entry that a slot needs, once, and no other.
+  claim has_no_repeats(result.failures)
+  claim every heading: Heading {
+    result.failures.has(heading)
+      == (heading is :missing(entry)
+        and template.pieces.any(piece => piece.needs(values, grammar, entry)))
+  } by {
+    covered_slots_need_nothing(template, values, grammar)
+  }
+
+  text = template.fill(values, grammar) catch e {
+    Incomplete(incomplete) = e else panic("every slot has the amount, or its name in braces")
+    return Attempt { failures: incomplete.missing.map(entry => Heading.missing(entry)) }
+  }
+
+  Attempt { text }
+}
+
+// The word can only be missing here if the template has no ending, and changed in another way.
+fn heading_of_change(amount: Amount, grammar: Grammar) -> Heading {
+  word = grammar.last_word(amount) catch entry { return :missing(entry) }
+  :changed(word.text)
+}
+
+// A message is only compared if both versions filled it.
+fn headings_for(
+  before: Attempt,
+  after: Attempt,
+  amount: Amount,
+  grammar: Grammar,
+) -> List<Heading> {
+  if before.text is none or after.text is none { return before.failures + after.failures }
+  if before.text == after.text { [] } else { [heading_of_change(amount, grammar)] }
+}
+
 fn fill_both(named: NamedTemplate, amount: Amount, grammar: Grammar) -> Message {
-  claim result.is_of(named, amount, grammar)
+  claim result.is_of(named, amount, grammar) by {
+    needs_of_slots(named.template, amount, values_for(named.template, amount), grammar)
+  }
+
   claim has_no_repeats(result.headings)
 
   // The old text is the old filler's one answer, for the same template and values.
@@ -210,50 +274,10 @@ fn fill_both(named: NamedTemplate, amount: Amount, grammar: Grammar) -> Message 
   }
 
   values = values_for(named.template, amount)
-  var headings = List<Heading>()
-  before: Text? = OldFiller.fill(named.template.source, values) catch e {
-    headings.push(:old_filler_failed(e.message))
-    none
-  }
-
-  after: Text? = named.template.fill(values, grammar) catch e {
-    Incomplete(incomplete) = e else panic("every slot has the amount, or its name in braces")
-    spec earlier = headings
-    for at, entry in incomplete.missing {
-      invariant every heading: Heading {
-        headings.has(heading)
-          == (earlier.has(heading)
-            or (heading is :missing(done) and incomplete.missing[..at].has(done)))
-      }
-
-      headings.push_unique(:missing(entry))
-    }
-
-    prove every entry: Missing {
-      incomplete.missing.has(entry)
-        == named.template.pieces.any(piece => piece.needs(values, grammar, entry))
-    }
-
-    prove headings.has(:missing(incomplete.missing[0]))
-    none
-  }
-
-  proof needs_of_slots(named.template, amount, values, grammar)
-  prove every entry: Missing {
-    headings.has(:missing(entry)) == needs(named.template, amount, grammar, entry)
-  }
-
-  prove every word: Text { not headings.has(:changed(word)) }
-  prove headings.any(heading => heading is :old_filler_failed(_)) == (before is none)
-
-  if headings.is_empty() and before != after {
-    // The word can only be missing here if the template has no ending, and changed in another way.
-    headings.push(:changed(grammar.last_word(amount).text)) catch entry {
-      headings.push(:missing(entry))
-    }
-  }
-
-  Message { template: named.name, amount, before, after, headings }
+  before = try_old_filler(named.template, values)
+  after = try_new_filler(named.template, values, grammar)
+  headings = headings_for(before, after, amount, grammar)
+  Message { template: named.name, amount, before: before.text, after: after.text, headings }
 }
 
 pub fn compare(

@@ -18,9 +18,22 @@ proof fn needs_of_slots(
       == needs(template, amount, grammar, entry)
   }
 
-  claim if every piece in template.pieces { piece.is_covered(values, grammar) } {
-    every entry: Missing { not needs(template, amount, grammar, entry) }
+  amount.is_decided_by_text()
+}
+
+// A slot's value is written by just one amount, which can't be both covered and lacking an entry.
+proof fn covered_slots_need_nothing(template: Template, values: Map<Text, Text>, grammar: Grammar) {
+  claim every piece in template.pieces {
+    if piece.is_covered(values, grammar) {
+      every entry: Missing { not piece.needs(values, grammar, entry) }
+    }
   }
 
-  amount.is_decided_by_text()
+  prove every a: Amount {
+    every b: Amount {
+      if a.written == b.written { a == b }
+    }
+  } by {
+    a.is_decided_by_text()
+  }
 }
