@@ -34,8 +34,15 @@ pub type Grammar {
   claim every _, word in @words { word.is_indexed_in(@by_folded_text) }
   claim every _, word in @units { word.is_indexed_in(@by_folded_text) }
 
+  // The index has no other words.
+  claim every _, word in @by_folded_text { word.is_listed_in(@words, @units) }
+
 spec fn Word.is_indexed_in(self, index: Map<Text, Word>) -> Bool {
   any key, listed in index { key == unicode.folded(@text) and listed == self }
+}
+
+spec fn Word.is_listed_in(self, words: Map<Numeral, Word>, units: Map<Text, Word>) -> Bool {
+  (any _, listed in words { listed == self }) or (any _, listed in units { listed == self })
 }
 
 // Why an entry can't be added. An exception that could never apply is probably misspelled, and
@@ -69,13 +76,17 @@ pub fn Grammar.new() -> Grammar {
   Grammar {}
 }
 
+// Whether a numeral or a unit has this word, in just this spelling.
 pub fn Grammar.has_word(self, text: Str) -> Bool {
-  @words.any((_, word) => word.text == text) or @units.any((_, word) => word.text == text)
+  claim result == any word: Word { word.is_listed_in(@words, @units) and word.text == text }
+
+  @by_folded_text.get(unicode.fold_simple(text)) is some(word) and word.text == text
 }
 
-// An exception names one spelling, so it would miss the same word with other capitals.
-fn Grammar.index_word(edit self, word: Word) {
-  listed = @by_folded_text.get_or_insert(unicode.fold_simple(word.text), word)
+// A word has to get the same ending wherever it's listed. With other capitals it would miss its
+// exceptions, which name one spelling, and with another class it would get that class's endings.
+fn index_word(edit index: Map<Text, Word>, word: Word) {
+  listed = index.get_or_insert(unicode.fold_simple(word.text), word)
   if listed.text != word.text { fail Refusal.second_spelling(listed.text, word.text) }
   if listed.class != word.class { fail Refusal.second_class }
 }
@@ -88,7 +99,7 @@ pub fn Grammar.add_word(edit self, numeral: Numeral, word: Word) {
   claim identical(self, Grammar { ..old self, words: @words, by_folded_text: @by_folded_text })
 
   if @words.has(numeral) { fail Refusal.repeated }
-  @index_word(word)
+  index_word(edit @by_folded_text, word)
   @words[numeral] = word
 }
 
@@ -100,7 +111,7 @@ pub fn Grammar.add_unit(edit self, unit: Text, word: Word) {
   claim identical(self, Grammar { ..old self, units: @units, by_folded_text: @by_folded_text })
 
   if @units.has(unit) { fail Refusal.repeated }
-  @index_word(word)
+  index_word(edit @by_folded_text, word)
   @units[unit] = word
 }
 
@@ -196,20 +207,13 @@ pub spec fn Grammar.lacks(self, amount: Amount, case: Text, entry: Missing) -> B
 
 pub fn Grammar.ending(self, amount: Amount, case: Text) -> Text {
   claim succeeds == @covers(amount, case)
-  claim if fails Missing(entry) { @lacks(amount, case, entry) }
+
+  // Nothing is guessed: the translator wrote this very ending, for this case.
   claim if succeeds { @gives(amount, case, result) }
   claim if succeeds { is_letters(result) }
 
-  // Nothing is guessed: the translator wrote this very ending, for this case.
-  claim if succeeds {
-    (any key, listed in @endings { key.1 == case and listed == result })
-      or (any key, listed in @exceptions { key.1 == case and listed == result })
-  }
-
   // The translator is never asked for an entry that's already there.
-  claim if fails Missing.word(numeral) { not @words.has(numeral) }
-  claim if fails Missing.unit(unit) { not @units.has(unit) }
-  claim if fails Missing.ending(class, its_case) { not @endings.has((class, its_case)) }
+  claim if fails Missing(entry) { @lacks(amount, case, entry) }
 
   word = @last_word(amount)
   if amount.unit is none and @exceptions.get((:number(amount.number), case)) is some(ending) {
@@ -238,7 +242,7 @@ pub proof fn same_word_same_ending(grammar: Grammar, a: Amount, b: Amount, case:
 // plain number gets the ending that the tables give for that word, whatever its digits are.
 pub proof fn ending_follows_speech(grammar: Grammar, amount: Amount, numeral: Numeral, case: Text) {
   require amount.unit is none, last_spoken(amount.written) == numeral.said()
-  require not grammar.exceptions.has((:number(amount.number), case))
+  require not grammar.singles_out(amount, case)
 
   claim if not grammar.words.has(numeral) {
     grammar.ending(amount, case) fails Missing.word(named) and named == numeral

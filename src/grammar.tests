@@ -80,5 +80,6 @@ test "a numeral can't give a unit's word another class" {
 test "an exception with a misspelled word or case is refused" {
   var grammar = small_grammar()
   expect grammar.add_exception(:word("мянг"), "genitive", "ны") fails :unknown_word
+  expect grammar.add_exception(:word("Мянга"), "genitive", "ны") fails :unknown_word
   expect grammar.add_exception(:word("мянга"), "genetive", "ны") fails :unknown_case
 }
