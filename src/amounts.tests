@@ -1,22 +1,6 @@
 import ./drawn { DrawnAmount }
 
-fn last(written: Str) -> Text { "{Amount.parse(written).number.last_numeral()}" }
-
-test "ones, tens, hundreds and each scale end in different words" {
-  expect last("0") == "0" and last("7") == "7" and last("1,000,007") == "7"
-  expect last("10") == "10" and last("120") == "20" and last("2,500") == "100"
-  expect last("1,000") == "1000" and last("20,000") == "1000" and last("1,500,000") == "1000"
-  expect last("300 000 000") == "1000000" and last("5000000000") == "1000000000"
-}
-
-test "an amount may be longer than any integer type" {
-  expect last("25{"0".repeat(61)}") == "1{"0".repeat(60)}"
-}
-
-test "a fraction is spoken last, unless it's all zeros" {
-  expect last("12.5") == "5" and last("12.50") == "50" and last("12.05") == "5"
-  expect last("1,000.00") == "1000" and last("0.00") == "0"
-}
+// Reading an amount
 
 test "formatting is kept, and doesn't change the number" {
   written = each("1000", "+1,000", "01000", "1 000.00", "1\u{a0}000", "1\u{202f}000")
@@ -79,6 +63,26 @@ test "any other use of a unit is refused" {
   }
 }
 
+// Finding its last word
+
+fn last(written: Str) -> Text { "{Amount.parse(written).number.last_numeral()}" }
+
+test "ones, tens, hundreds and each scale end in different words" {
+  expect last("0") == "0" and last("7") == "7" and last("1,000,007") == "7"
+  expect last("10") == "10" and last("120") == "20" and last("2,500") == "100"
+  expect last("1,000") == "1000" and last("20,000") == "1000" and last("1,500,000") == "1000"
+  expect last("300 000 000") == "1000000" and last("5000000000") == "1000000000"
+}
+
+test "an amount may be longer than any integer type" {
+  expect last("25{"0".repeat(61)}") == "1{"0".repeat(60)}"
+}
+
+test "a fraction is spoken last, unless it's all zeros" {
+  expect last("12.5") == "5" and last("12.50") == "50" and last("12.05") == "5"
+  expect last("1,000.00") == "1000" and last("0.00") == "0"
+}
+
 // Says the whole number, from its first word to its last, by arithmetic.
 fn spoken(number: Int) -> List<Int> {
   for scale in [1_000_000_000_000_000, 1_000_000_000_000, 1_000_000_000, 1_000_000, 1000, 100] {
@@ -114,6 +118,8 @@ test "a number has a word of its own only if it's the word that it ends in" {
 test "no text crashes the reader" (written: Text) {
   _ = last(written) catch _ { "" }
 }
+
+// Ordering amounts
 
 fn of_cents(cents: Int) -> Number {
   sign = if cents < 0 { "-" } else { "" }

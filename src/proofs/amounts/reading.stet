@@ -1,4 +1,4 @@
-// Lemmas for the claims in amounts.stet that a unit and its number are told apart.
+// Lemmas for the claims in amounts/reading.stet, that a number and its unit are told apart.
 part of amounts
 
 spec fn is_unsigned_number(text: [u8]) -> Bool {
@@ -23,6 +23,22 @@ spec fn has_same_number(a: [u8], b: [u8]) -> Bool {
 spec fn is_cut_into(written: [u8], plain: [u8], unit: [u8]) -> Bool {
   has_same_number(written, plain)
     and if unit_chars_in(plain).is_empty() { unit_chars_in(written) == utf8_chars(unit) }
+}
+
+proof fn separators_are_dropped(text: [u8], separator: [u8]) {
+  require separator.size > 0, digits_in(separator).is_empty()
+  require every group in text.text_parts(separator) { only_digits(group) }
+  decreases text.size
+  claim text.text_parts(separator).join("") == digits_in(text)
+
+  at = first_split_index(text, separator, 0)
+  if at < 0 { return }
+
+  (group, rest) = (text[..at], text[at + separator.size..])
+  prove text == group + separator + rest
+  prove only_digits(group)
+  prove digits_in(text) == group + digits_in(rest)
+  separators_are_dropped(rest, separator)
 }
 
 proof fn digits_are_unsigned(text: [u8]) {
