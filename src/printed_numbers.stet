@@ -2,7 +2,7 @@
 // That's wider than an amount: 2027-01-28 is one printed number, and so is "5 сая".
 part proofs/printed_numbers
 
-import ./amounts { space_chars }
+import ./amounts { spaces }
 import ./units { is_unit_char }
 
 // Whether these are digits, taking in any single character between two of them, as in 5,000.50.
@@ -39,7 +39,7 @@ pub spec fn splits_printed_number(chars: [Char], cut: Int) -> Bool {
 fn is_bridge(chars: [Char], at: Int) -> Bool {
   0 < at < chars.size - 1
     and chars[at - 1].is_digit()
-    and (chars[at + 1].is_digit() or (space_chars.has(chars[at]) and is_unit_char(chars[at + 1])))
+    and (chars[at + 1].is_digit() or (spaces.has(chars[at]) and is_unit_char(chars[at + 1])))
 }
 
 // Says for each cut, from 0 to `last` characters, whether it would split a number.

@@ -12,9 +12,8 @@ fn is_digits(text: Str) -> Bool {
 }
 
 // The spaces that may group thousands, or stand between a number and its unit.
-pub const space_chars: List<Char> = [' ', '\u{a0}', '\u{202f}']
-const spaces: List<Text> = space_chars.map(char => "{char}")
-const separators: List<Text> = [","] + spaces
+pub const spaces: List<Char> = [' ', '\u{a0}', '\u{202f}']
+const separators: List<Text> = ([','] + spaces).map(char => "{char}")
 
 // Groups must have three digits, so that a decimal comma, as in 1,5, isn't misread.
 fn ungrouped(text: Str) -> Text? {
@@ -58,21 +57,15 @@ fn parse_number(written: Str) -> Number? {
 fn without_first_space(text: Str) -> Str {
   claim text.ends_with(result) and is_gap(text.bytes[..text.size - result.size])
 
-  for space in spaces {
-    if text.strip_prefix(space) is some(rest) { return rest }
-  }
-
-  text
+  var rest = text
+  if rest.next_char() is some(first) and spaces.has(first) { rest } else { text }
 }
 
 fn without_last_space(text: Str) -> Str {
   claim text.starts_with(result) and is_gap(text.bytes[result.size..])
 
-  for space in spaces {
-    if text.strip_suffix(space) is some(rest) { return rest }
-  }
-
-  text
+  var rest = text
+  if rest.next_back() is some(last) and spaces.has(last) { rest } else { text }
 }
 
 const signs = ascii_set("+-")
