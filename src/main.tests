@@ -23,6 +23,10 @@ fn refused(reason: Str) -> CommandResult {
   CommandResult { exit_code: 2, stderr: "endings: {reason}\n" }
 }
 
+fn advice_on(symbol: Char) -> Text {
+  "{symbol} touches a slot that takes an ending. Put it in the value"
+}
+
 test "fill prints the message" with scenarios {
   with_tool(() => {
     expect run_command(`fill t '{who}: {n:ablative} их' n=20,000 who=a=b`)
@@ -77,25 +81,23 @@ test "fill refuses a bad template or value" with scenarios {
 }
 
 test "both commands refuse a symbol that touches a slot with an ending" with scenarios {
-  advice = "touches a slot that takes an ending. Put it in the value"
   with_tool(() => {
-    expect run_command(`fill t '${a:dative}' a=20`) == refused("$ {advice}")
+    expect run_command(`fill t '${a:dative}' a=20`) == refused(advice_on('$'))
     expect run_compare([`a,{a}₮`, `b,{a:dative}₮`], "20")
-      == refused("templates.csv: line 3: ₮ {advice}")
+      == refused("templates.csv: line 3: {advice_on('₮')}")
   })
 }
 
 test "fill refuses a symbol that touches once the message is filled" with scenarios {
-  advice = "touches a slot that takes an ending. Put it in the value"
   with_tool(() => {
-    expect run_command(`fill t '{c}{a:ablative}' 'c=$' a=20`) == refused("$ {advice}")
-    expect run_command(`fill t '{a:ablative}{c}' c=₮ a=20`) == refused("₮ {advice}")
-    expect run_command(`fill t '{c}{sign}{a:ablative}' 'c=$' sign= a=20`) == refused("$ {advice}")
-    expect run_command(`fill t '{a:ablative}{gap}%' gap= a=20`) == refused("% {advice}")
+    expect run_command(`fill t '{c}{a:ablative}' 'c=$' a=20`) == refused(advice_on('$'))
+    expect run_command(`fill t '{a:ablative}{c}' c=₮ a=20`) == refused(advice_on('₮'))
+    expect run_command(`fill t '{c}{sign}{a:ablative}' 'c=$' sign= a=20`) == refused(advice_on('$'))
+    expect run_command(`fill t '{a:ablative}{gap}%' gap= a=20`) == refused(advice_on('%'))
 
     // That comes before a missing entry, and before shortening.
-    expect run_command(`fill t '{a:directive} {c}{a:dative}' 'c=$' a=20`) == refused("$ {advice}")
-    expect run_command(`fill --max 3 t 'Сайн уу {a:dative}{c}' c=₮ a=20`) == refused("₮ {advice}")
+    expect run_command(`fill t '{a:directive} {c}{a:dative}' 'c=$' a=20`) == refused(advice_on('$'))
+    expect run_command(`fill --max 3 t 'Сайн уу {a:dative}{c}' c=₮ a=20`) == refused(advice_on('₮'))
   })
 }
 
@@ -305,8 +307,6 @@ test "compare agrees with a plain model" (drawn: List<Form>, listed: Amounts, ga
 }
 
 // These tables have gaps, units that share words, and an exception for an exact number.
-const unit_rows = "unit,word,class\n₮,төгрөг,ö\n$,доллар,a\nUSD,доллар,a\n%,хувь,a\n"
-
 fn with_units(scene: fn()) {
   words = "number,word,class\n2,хоёр,o\n5,тав,a\n20,хорь,o\n1000,мянга,a\n"
   endings = "class,case,ending\na,ablative,аас\no,ablative,оос\nö,ablative,өөс\n"
@@ -317,7 +317,7 @@ fn with_units(scene: fn()) {
     write_file("t/words.csv", words)
     write_file("t/endings.csv", endings)
     write_file("t/exceptions.csv", exceptions)
-    write_file("t/units.csv", unit_rows + "k,мянга,a\n")
+    write_file("t/units.csv", samples.more_units_csv)
     scene()
   })
 }
@@ -343,7 +343,7 @@ test "fill reports an unlisted unit, and refuses two units or a second class" wi
 
     expect run_command(`fill t '{a:ablative}' 'a=$5₮'`)
       == refused(`"$5₮" isn't an amount, such as 1500 or -1,500.25`)
-    write_file("t/units.csv", unit_rows + "k,мянга,o\n")
+    write_file("t/units.csv", samples.more_units_csv.replace("мянга,a", "мянга,o"))
     expect run_command(`fill t '{a:ablative}' a=20`)
       == refused("units.csv: line 6: an earlier row gives this word another class")
   })
@@ -397,6 +397,15 @@ test "amounts with the same number tie, whatever their units" with scenarios {
   })
 }
 
+// Each case is what follows `fill --max`, and the message that it prints.
+fn expect_shortened(cases: [(Text, Text)]) {
+  with_tool(() => {
+    for (arguments, message) in cases {
+      expect run_command("fill --max {arguments}") == CommandResult { stdout: "{message}\n" }
+    }
+  })
+}
+
 test "fill --max shortens a message only if it's too long" with scenarios {
   limit = `'{name}, {amount:ablative} их дүн оруулна уу.' name=Бат amount=20,000₮`
   branch = `'{name} танаа, {amount:ablative} их гүйлгээ хийхийн тулд салбарт хандана уу.'`
@@ -412,11 +421,7 @@ test "fill --max shortens a message only if it's too long" with scenarios {
     ("1 t 'Сайн уу'", "…"),
   ]
 
-  with_tool(() => {
-    for (arguments, message) in cases {
-      expect run_command("fill --max {arguments}") == CommandResult { stdout: "{message}\n" }
-    }
-  })
+  expect_shortened(cases)
 }
 
 test "fill --max never prints a part of an amount" with scenarios {
@@ -481,11 +486,7 @@ test "fill --max never prints a part of a number that isn't a slot's amount" wit
     ("18 t {balance}", "Үлдэгдэл 5.25 сая…"),
   ]
 
-  with_tool(() => {
-    for (arguments, message) in cases {
-      expect run_command("fill --max {arguments}") == CommandResult { stdout: "{message}\n" }
-    }
-  })
+  expect_shortened(cases)
 }
 
 test "fill --max doesn't take a name that ends in a number for an amount" with scenarios {

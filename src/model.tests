@@ -157,8 +157,8 @@ pub fn sample_without(gaps: Gaps) -> Tables {
     }
   }
 
-  // Two more units share their words, with another unit and with a number. € is never listed.
-  units = rows_of(samples.units_csv + "USD,доллар,a\nk,мянга,a\n")
+  // € is never listed.
+  units = rows_of(samples.more_units_csv)
     .filter(row => gaps.unit is not some(unit) or row[0] != unit.text)
 
   // An exception for a word that was left out would be refused.

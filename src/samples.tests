@@ -1,6 +1,7 @@
-// The files in sample/, for other tests to use.
+// The tables in sample/, and filling by them, for other tests to use.
 import ./grammar { Grammar }
 import ./sheets { Sheet }
+import ./shortening { Limit, fill_within }
 import ./tables
 import ./templates { Template }
 
@@ -8,6 +9,9 @@ pub const words_csv: Str = embed "../sample/tables/words.csv"
 pub const endings_csv: Str = embed "../sample/tables/endings.csv"
 pub const exceptions_csv: Str = embed "../sample/tables/exceptions.csv"
 pub const units_csv: Str = embed "../sample/tables/units.csv"
+
+// The sample units and two more, which share their words with another unit and with a number.
+pub const more_units_csv: Text = units_csv + "USD,доллар,a\nk,мянга,a\n"
 
 pub fn grammar_of(
   words: Str = words_csv,
@@ -23,7 +27,11 @@ pub fn grammar_of(
   )
 }
 
-// Fills a template by the sample tables.
-pub fn fill(source: Str, values: [(Text, Text)]) -> Text {
-  Template.parse(source).fill(Map.of_pairs(values), grammar_of())
+// Fills a template by the sample tables, and shortens it if there's a limit.
+pub fn fill(source: Str, values: [(Text, Text)], limit: Limit? = none) -> Text {
+  (template, given) = (Template.parse(source), Map.of_pairs(values))
+  match limit {
+    none => template.fill(given, grammar_of())
+    some(most) => fill_within(template, given, grammar_of(), most)
+  }
 }

@@ -1,11 +1,7 @@
 import ./drawn { DrawnAmount, DrawnUnit, Gap, Place }
-import ./samples { grammar_of, units_csv, words_csv }
+import ./samples { fill, grammar_of, more_units_csv, words_csv }
 import ./templates { NoValue }
 import ./units { is_unit_char }
-
-fn fill(source: Str, values: [(Text, Text)], limit: Limit) -> Text {
-  fill_within(Template.parse(source), Map.of_pairs(values), grammar_of(), limit)
-}
 
 test "a message is shortened only if it has too many code points" {
   expect fill("ө🏦\nи\u{306}", [], each(5, 6, Int.max_value())) == "ө🏦\nи\u{306}"
@@ -107,7 +103,7 @@ type FewDrawn = List<Drawn> where it.size <= 8
 fn full_grammar() -> Grammar {
   grammar_of(
     words: words_csv + "1000000000000000,тунамал,a\n1000000000000000000,ингүүмэл,e\n",
-    units: units_csv + "USD,доллар,a\nk,мянга,a\n€,евро,o\n",
+    units: more_units_csv + "€,евро,o\n",
   )
 }
 
