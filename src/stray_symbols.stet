@@ -71,14 +71,22 @@ fn is_amount(value: Str) -> Bool {
 
 type Edge = start | end
 
+// A value may be very long, so this decodes just the one character.
+fn char_at(edge: Edge, text: Str) -> Char? {
+  claim result == if edge == :start { text.char_list().first() } else { text.char_list().last() }
+
+  var rest = text
+  if edge == :start { return rest.next_char() }
+  last = try rest.next_back()
+  proof utf8_chars_cut(text, rest.size)
+  prove utf8_chars(text.bytes[rest.size..]) == [Int(last)]
+  last
+}
+
 // The symbol at one edge of a piece, unless it's part of a slot's amount.
 fn loose_symbol(piece: Piece, edge: Edge, values: Map<Text, Text>) -> Char? {
   text = try plain_text(piece, values)
-  char = try match edge {
-    :start => text.char_list().first()
-    :end => text.char_list().last()
-  }
-
+  char = try char_at(edge, text)
   if not is_unit_symbol(char) { return none }
   if piece is :value(_) and is_amount(text) { none } else { char }
 }
