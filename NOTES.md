@@ -58,10 +58,6 @@
 
 ### `compare`
 - Two templates with one name are refused. An amount that's listed twice counts twice.
-- Every slot that takes an ending gets the same amount, so that a message has one word to be grouped
-  under. Other slots show their own names.
-- A message that either version can't fill is "not compared". It's listed under each of its reasons,
-  and the rest are still compared. `fill` prints no message if an entry is missing.
 - Groups are listed in order of their smallest examples, and those that tie in the order of their
   first messages. Between equal numbers, the example is the one on the earlier line, in the earlier
   template.
