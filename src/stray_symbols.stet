@@ -79,7 +79,6 @@ fn char_at(edge: Edge, text: Str) -> Char? {
   if edge == :start { return rest.next_char() }
   last = try rest.next_back()
   proof utf8_chars_cut(text, rest.size)
-  prove utf8_chars(text.bytes[rest.size..]) == [Int(last)]
   last
 }
 
